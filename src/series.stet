@@ -1,0 +1,57 @@
+// One site's meter readings, and cutting them at a period's boundaries.
+import ./decibels { Level, Sound }
+import ./local_time { Span, StatedSpan, Time }
+
+// A meter's level over a span. It's taken to be steady, so each part of it has the same level.
+pub data Reading { span: StatedSpan, level: Level }
+
+pub fn Reading.part_in(self, span: Span) -> Sound? {
+  part = try @span.overlap(span)
+  Sound { level: @level, seconds: part.seconds() }
+}
+
+// Two readings both cover the second `at`. Keeping both would count it twice, and nothing says
+// which is right.
+pub data Overlap { at: Time }
+
+pub type Series { pub readonly readings: List<Reading> }
+  // The readings are in order, and no second is measured twice.
+  claim every later in 0..@readings.size {
+    every earlier in 0..later { @readings[earlier].span.end <= @readings[later].span.start }
+  }
+
+// The readings may be in any order.
+pub fn Series.new(take readings: List<Reading>) -> Series {
+  claim if succeeds { is_permutation(result.readings, old readings) }
+
+  readings.sort_by(reading => reading.span.start)
+  for index in 1..readings.size {
+    at = readings[index].span.start
+    if at < readings[index - 1].span.end { fail Overlap { at } }
+  }
+
+  Series { readings }
+}
+
+// Returns the span from the first reading to the last, or none if there are no readings.
+pub fn Series.extent(self) -> StatedSpan? {
+  claim (result is none) == @readings.is_empty()
+  claim if result is some(extent) {
+    every reading in @readings {
+      extent.start <= reading.span.start and reading.span.end <= extent.end
+    }
+  }
+
+  first = try @readings.first()
+  last = try @readings.last()
+  Span { start: first.span.start, end: last.span.end }
+}
+
+// Returns the parts of the readings that lie in the span. A gap adds nothing.
+pub fn Series.cut(self, span: Span) -> List<Sound> {
+  claim result == @readings.filter_map(reading => reading.part_in(span))
+
+  first = @readings.partition_point(reading => reading.span.end <= span.start)
+  past = @readings.partition_point(reading => reading.span.start < span.end)
+  @readings[first..past].filter_map(reading => reading.part_in(span))
+}
