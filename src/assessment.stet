@@ -1,0 +1,92 @@
+// Judging one period at one site.
+import ./decibels { Level }
+import ./local_time { Span }
+import ./series { Reading, Series }
+import ./timetable { Kind, Period }
+
+// The share of a period, in percent, that has to be measured before it gets a verdict.
+pub type Coverage = Int where 1 <= it <= 100
+
+pub data Limits { day: Level, night: Level, extension: Level }
+
+pub fn Limits.during(self, kind: Kind) -> Level {
+  match kind {
+    :day => @day
+    :night => @night
+    :extension => @extension
+  }
+}
+
+pub type Verdict = within | over
+
+pub data Assessment {
+  period: Period,
+  limit: Level,
+  measured_seconds: Int,
+  seconds_above: Int,  // How long the readings were above the limit.
+  level: Level?,       // The average of the measured seconds, or none if there aren't any.
+  verdict: Verdict?,   // This is none if there's too little data.
+}
+
+pub fn assess(
+  series: Series,
+  period: Period,
+  limits: Limits,
+  min_coverage: Coverage,
+) -> Assessment {
+  claim result.period == period
+  claim result.measures(series.readings)
+  claim result.is_judged_by(limits, min_coverage)
+
+  // A period that nobody measured never passes for a quiet one.
+  claim if series.readings.all(reading => seconds_in(reading, period.span) == 0) {
+    result.level is none and result.verdict is none
+  }
+
+  limit = limits.during(period.kind)
+  sounds = series.cut(period.span)
+  proof parts_add_up(series.readings, period.span, limit)
+  measured_seconds = sounds.sum(sound => sound.seconds)
+  seconds_above = sounds.sum(sound => if sound.level > limit { sound.seconds } else { 0 })
+  level = decibels.energy_average(sounds)
+  is_covered = measured_seconds * 100 >= period.span.seconds() * min_coverage
+  verdict = if is_covered and level is some(average) { judge(average, limit) } else { none }
+  Assessment { period, limit, measured_seconds, seconds_above, level, verdict }
+}
+
+fn judge(level: Level, limit: Level) -> Verdict {
+  if level > limit { :over } else { :within }
+}
+
+pub spec fn seconds_in(reading: Reading, span: Span) -> Int {
+  max(0, min(reading.span.end, span.end) - max(reading.span.start, span.start))
+}
+
+// The figures come from all the seconds that were measured in the period, and from no others.
+pub spec fn Assessment.measures(self, readings: [Reading]) -> Bool {
+  span = @period.span
+  @measured_seconds == readings.sum(reading => seconds_in(reading, span))
+    and @seconds_above
+      == readings.sum(reading => if reading.level > @limit { seconds_in(reading, span) } else { 0 })
+    and (@level is none) == (@measured_seconds == 0)
+    and @level == decibels.energy_average(readings.filter_map(reading => reading.part_in(span)))
+}
+
+// A poorly covered period has no verdict, and any other is judged by the limit for its kind.
+pub spec fn Assessment.is_judged_by(self, limits: Limits, min_coverage: Int) -> Bool {
+  if @limit != limits.during(@period.kind) { return false }
+  if @measured_seconds * 100 < (@period.span.end - @period.span.start) * min_coverage {
+    return @verdict is none
+  }
+
+  @level is some(level) and @verdict is some(verdict) and (verdict == :over) == (level > @limit)
+}
+
+proof fn parts_add_up(readings: [Reading], span: Span, limit: Level) {
+  spec parts = readings.filter_map(reading => reading.part_in(span))
+  claim parts.sum(sound => sound.seconds) == readings.sum(reading => seconds_in(reading, span))
+  claim parts.sum(sound => if sound.level > limit { sound.seconds } else { 0 })
+    == readings.sum(reading => if reading.level > limit { seconds_in(reading, span) } else { 0 })
+
+  if not readings.is_empty() { parts_add_up(readings[..readings.size - 1], span, limit) }
+}
