@@ -1,0 +1,100 @@
+// All the periods of one site, and their totals.
+import ./assessment { Assessment, Coverage, Limits, seconds_in }
+import ./decibels { Level }
+import ./series { Reading, Series }
+import ./timetable { Timetable }
+
+pub data Findings {
+  // Each period from the first reading to the last, including any that nobody measured.
+  periods: List<Assessment>,
+  // The average of all that was measured. It mixes periods, so it has no limit and no verdict.
+  level: Level?,
+}
+
+pub fn Findings.measured_seconds(self) -> Int { @periods.sum(period => period.measured_seconds) }
+
+pub fn Findings.seconds_above(self) -> Int { @periods.sum(period => period.seconds_above) }
+
+pub fn assess(
+  series: Series,
+  timetable: Timetable,
+  limits: Limits,
+  min_coverage: Coverage,
+) -> Findings {
+  claim every row in result.periods {
+    timetable.is_period(row.period)
+      and row.measures(series.readings)
+      and row.is_judged_by(limits, min_coverage)
+  }
+
+  // Every measured second falls in exactly one period.
+  claim every reading in series.readings {
+    every second in reading.span.start..reading.span.end {
+      result.periods.count(row => row.period.span.has(second)) == 1
+    }
+  }
+
+  // No measured time is lost or invented.
+  claim result.periods.sum(row => row.measured_seconds)
+    == series.readings.sum(reading => reading.span.end - reading.span.start)
+
+  extent = series.extent() else return Findings { periods: [], level: none }
+  periods = timetable.periods_over(extent)
+    .map(period => assessment.assess(series, period, limits, min_coverage))
+  proof periods_add_up(periods, series.readings)
+  Findings { periods, level: decibels.energy_average(series.cut(extent)) }
+}
+
+proof fn periods_add_up(rows: [Assessment], readings: [Reading]) {
+  require every row in rows {
+    row.measured_seconds == readings.sum(reading => seconds_in(reading, row.period.span))
+  }
+
+  require every reading in readings {
+    every second in reading.span.start..reading.span.end {
+      rows.count(row => row.period.span.has(second)) == 1
+    }
+  }
+
+  claim rows.sum(row => row.measured_seconds)
+    == readings.sum(reading => reading.span.end - reading.span.start)
+
+  prove every reading in readings {
+    rows.sum(row => seconds_in(reading, row.period.span)) == reading.span.end - reading.span.start
+  } by {
+    stretch_adds_up(rows, reading.span.start, reading.span.end)
+  }
+
+  sum_by_rows_or_columns(
+    rows,
+    readings,
+    (row, reading) => seconds_in(reading, row.period.span),
+    row => row.measured_seconds,
+    reading => reading.span.end - reading.span.start,
+  )
+}
+
+// Each second that a stretch grows by adds one to exactly one period's share of it.
+proof fn stretch_adds_up(rows: [Assessment], start: Int, end: Int) {
+  require start <= end
+  require every second in start..end { rows.count(row => row.period.span.has(second)) == 1 }
+  claim rows.sum(row => share(row, start, end)) == end - start
+  decreases end - start
+
+  if start < end {
+    stretch_adds_up(rows, start, end - 1)
+    one_more_second(rows, start, end - 1)
+  }
+}
+
+proof fn one_more_second(rows: [Assessment], start: Int, second: Int) {
+  require start <= second
+  claim rows.sum(row => share(row, start, second + 1))
+    == rows.sum(row => share(row, start, second)) + rows.count(row => row.period.span.has(second))
+
+  if not rows.is_empty() { one_more_second(rows[..rows.size - 1], start, second) }
+}
+
+spec fn share(row: Assessment, start: Int, end: Int) -> Int {
+  max(0, min(end, row.period.span.end) - max(start, row.period.span.start))
+}
