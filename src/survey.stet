@@ -1,0 +1,92 @@
+// The library's entry point. Make a Survey from a Plan, add the readings, and ask for its Report.
+import ./assessment { Coverage, Limits }
+import ./calendar { Calendar, Extension, YearUsage }
+import ./hours { Hours }
+import ./local_time { Time }
+import ./series { Reading, Series }
+import ./site { Findings }
+
+pub data Plan {
+  hours: Hours,
+  zones: Map<Text, Limits>,
+  sites: Map<Text, Text>,  // The zone of each site.
+  extensions: List<Extension>,
+  extensions_per_year: Size,
+  min_coverage: Coverage,
+}
+
+pub data Report { sites: List<SiteReport>, years: List<YearUsage> }
+
+pub data SiteReport { name: Text, zone: Text, findings: Findings }
+
+pub type Problem =
+  | unknown_zone(zone: Text, named_by: Text)
+  | no_zones(extension: Text)
+  | not_one_night(extension: Text)
+  | unknown_site(site: Text)
+  | measured_twice(site: Text, at: Time)
+
+pub Problem is Shown {
+  fn text(self) -> Text {
+    match self {
+      :unknown_zone(zone, named_by) =>
+        "\"{named_by}\" names the zone \"{zone}\", which has no limits"
+      :no_zones(extension) => "the extension \"{extension}\" names no zones"
+      :not_one_night(extension) =>
+        "the extension \"{extension}\" must have hours in exactly one night"
+      :unknown_site(name) => "the site \"{name}\" isn't in the plan"
+      :measured_twice(name, at) => "two readings at \"{name}\" both cover {local_time.format(at)}"
+    }
+  }
+}
+
+pub type Survey { calendar: Calendar, min_coverage: Coverage, sites: Map<Text, Site> }
+
+type Site { zone: Text, limits: Limits, readings: List<Reading> = [] }
+
+pub fn Survey.new(plan: Plan) -> Survey fails Problem {
+  // Each site gets the limits of its own zone.
+  claim if succeeds {
+    every name, entry in result.sites {
+      plan.sites.get(name) == entry.zone and plan.zones.get(entry.zone) == entry.limits
+    }
+  }
+
+  // An extension for no zone, or a misspelled one, would use up a night and permit nothing.
+  for extension in plan.extensions {
+    if extension.zones.is_empty() { fail :no_zones(extension.name) }
+    for zone in extension.zones {
+      if not plan.zones.has(zone) { fail :unknown_zone(zone, extension.name) }
+    }
+  }
+
+  calendar = Calendar(plan.hours, plan.extensions_per_year, plan.extensions) catch e {
+    fail :not_one_night(e.extension)
+  }
+
+  var sites = Map<Text, Site>()
+  for name, zone in plan.sites {
+    limits = plan.zones.get(zone) else fail :unknown_zone(zone, name)
+    sites[name] = Site { zone, limits }
+  }
+
+  Survey { calendar, min_coverage: plan.min_coverage, sites }
+}
+
+// Readings may be added in any order, so it's `report` that refuses any that overlap.
+pub fn Survey.add(edit self, site_name: Str, reading: Reading) fails Problem {
+  edit found = @sites.get(site_name) else fail :unknown_site(site_name)
+  found.readings.push(reading)
+}
+
+// Reports on every site, in the plan's order.
+pub fn Survey.report(self) -> Report fails Problem {
+  var sites = List<SiteReport>()
+  for name, entry in @sites {
+    series = Series(entry.readings) catch overlap { fail :measured_twice(name, overlap.at) }
+    findings = site.assess(series, @calendar.timetable(entry.zone), entry.limits, @min_coverage)
+    sites.push(SiteReport { name, zone: entry.zone, findings })
+  }
+
+  Report { sites, years: @calendar.usage() }
+}

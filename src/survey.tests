@@ -1,0 +1,62 @@
+import ./helpers { span_of, time_at, usual_hours }
+
+fn visarjan(zones: [Text], until: Str = "2026-09-25 24:00") -> Extension {
+  Extension { name: "Visarjan", zones, span: span_of("2026-09-25 22:00", until) }
+}
+
+fn plan() -> Plan {
+  Plan {
+    hours: usual_hours,
+    zones: Map.of_pairs([
+      ("residential", Limits { day: 55, night: 45, extension: 55 }),
+      ("silence", Limits { day: 50, night: 40, extension: 50 }),
+    ]),
+    sites: Map.of_pairs([("Park", "residential"), ("Hospital", "silence")]),
+    extensions: [visarjan(["residential"])],
+    extensions_per_year: 15,
+    min_coverage: 25,
+  }
+}
+
+fn late_reading() -> Reading {
+  Reading { span: span_of("2026-09-25 22:00", "2026-09-25 24:00"), level: 48 }
+}
+
+test "the same sound is within an extension at one site, and over the night limit at another" {
+  var survey = Survey(plan())
+  survey.add("Hospital", late_reading())
+  survey.add("Park", late_reading())
+  report = survey.report()
+  expect report.sites.map(one => one.name) == ["Park", "Hospital"]
+  expect report.sites.flat_map(
+    one => one.findings.periods.map(row => (row.period.kind, row.limit, row.verdict))
+  ) == [(:extension, 55, :within), (:night, 40, :over)]
+}
+
+test "an extension is used even if nobody measured that night" {
+  expect Survey(plan()).report().years.map(year => (year.year, year.used)) == [(2026, 1)]
+}
+
+test "a plan that doesn't fit together is refused" {
+  expect Survey(Plan { ..plan(), sites: Map.of_pairs([("Dock", "port")]) }) fails :unknown_zone(
+    "port",
+    "Dock",
+  )
+  expect Survey(Plan { ..plan(), extensions: [visarjan(["homes"])] }) fails :unknown_zone(
+    "homes",
+    "Visarjan",
+  )
+  expect Survey(Plan { ..plan(), extensions: [visarjan([])] }) fails :no_zones("Visarjan")
+  expect Survey(Plan {
+    ..plan(),
+    extensions: [visarjan(["silence"], "2026-09-26 24:00")],
+  }) fails :not_one_night("Visarjan")
+}
+
+test "a reading needs a site in the plan, and seconds of its own" {
+  var survey = Survey(plan())
+  expect survey.add("Beach", late_reading()) fails :unknown_site("Beach")
+  survey.add("Park", late_reading())
+  survey.add("Park", late_reading())
+  expect survey.report() fails :measured_twice("Park", _)
+}
