@@ -1,0 +1,53 @@
+// Reads meter readings from CSV. README.md describes the format.
+import csv
+import ./decibels
+import ./local_time { Span, StatedTime }
+import ./series { Reading }
+
+pub data Entry { line: Int, site: Text, reading: Reading }
+
+pub table Fault | message: Str {
+  bad_header    | "the first row must name the columns site, start, seconds and level"
+  bad_start     | "start must be a local time such as 2026-09-25 22:00:00"
+  bad_seconds   | "seconds must be 1 or more"
+  too_long      | "the reading runs past the year 9998"
+  bad_level     | "level must be above 0 and at most 200, or empty if nothing was measured"
+}
+
+pub data InvalidRow { line: Int, fault: Fault }
+
+pub InvalidRow is Shown {
+  fn text(self) -> Text { "line {@line}: {@fault.message}" }
+}
+
+data Row is csv.Csv { site: Text, start: Text, seconds: Int, level: Text? }
+
+// Returns the readings in the file's order. A row with an empty level is a gap, and gives none.
+pub fn parse(text: Str) -> List<Entry> {
+  var rows = csv.named_reader(text, ','), entries = List<Entry>()
+  rows.rename_columns(name => name.trim().lower_ascii())
+  if not csv.column_names<Row>().all(name => rows.names.has(name)) {
+    fail InvalidRow { line: rows.line, fault: :bad_header }
+  }
+
+  while rows.next() {
+    // This is how a spreadsheet saves a blank row.
+    if rows.row.all(cell => cell.is_blank()) { continue }
+
+    row = rows.decode<Row>(csv.RecordOptions { trim_cells: true })
+    measured = row.reading() catch fault { fail InvalidRow { line: rows.line, fault } }
+    if measured is some(reading) {
+      entries.push(Entry { line: rows.line, site: row.site, reading })
+    }
+  }
+
+  entries
+}
+
+fn Row.reading(self) -> Reading? {
+  start = local_time.parse(@start) else fail Fault.bad_start
+  if @seconds < 1 { fail Fault.bad_seconds }
+  end = StatedTime.of(i128(start) + @seconds) else fail Fault.too_long
+  level = decibels.parse(try @level) else fail Fault.bad_level
+  Reading { span: Span { start, end }, level }
+}
