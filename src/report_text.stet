@@ -34,8 +34,8 @@ fn site_section(site: SiteReport) -> Text {
     }
   }
 
-  "{title}: {level} dB over {minutes(findings.measured_seconds())} measured minutes, "
-    + "{minutes(findings.seconds_above())} above the limit\n"
+  "{title}: {level} dB in {minutes(findings.measured_seconds())} measured minutes, "
+    + "{minutes(findings.seconds_above())} of them above the limit\n"
     + unicode.format_table(rows, alignments)
 }
 

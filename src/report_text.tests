@@ -31,7 +31,7 @@ test "an unmeasured period shows no figures, and a run of them takes one row" {
   ]
   park = SiteReport { name: "Park", zone: "homes", findings: Findings { periods, level: 44 } }
   expect site_section(park) == """
-    Park (homes): 44.0 dB over 359.98 measured minutes, 0.02 above the limit
+    Park (homes): 44.0 dB in 359.98 measured minutes, 0.02 of them above the limit
     Period     From              Until             Measured  Level  Limit  Minutes above  Verdict
     day        2026-09-25 06:00  2026-09-25 22:00        0%      -   45.0              -  too little data
     night      2026-09-25 22:00  2026-09-26 06:00       74%   44.0   45.0           0.02  too little data
