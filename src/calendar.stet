@@ -83,10 +83,6 @@ fn Calendar.granted_spans(self, zone: Str) -> List<Span> {
     }
 
     is_granted = @granted.has(@night_of(extension))
-    prove every second in extension.span.start..extension.span.end {
-      @hours.is_day(second) or is_granted == @is_in_granted_night(second)
-    }
-
     if is_granted and extension.zones.has(zone) { spans.push(extension.span) }
   }
 

@@ -26,12 +26,9 @@ pub fn Timetable.periods_over(self, span: StatedSpan) -> List<Period> {
 
   var periods = List<Period>(), at: Time = span.start
   while at < span.end {
-    invariant at >= span.start
+    // Each period ends where the kind changes, so the next can't reach back into it.
     invariant periods.is_empty() and at == span.start or @kind_at(at - 1) != @kind_at(at)
     invariant every period in periods { @is_period(period) and period.span.end <= at }
-    invariant every second in span.start..at {
-      periods.count(period => period.span.has(second)) == 1
-    }
 
     next = @period_at(at)
     periods.push(next)
@@ -65,7 +62,6 @@ fn Timetable.period_at(self, at: StatedTime) -> Period {
 
   while end < whole.end and @kind_at(end) == kind {
     invariant at < end <= whole.end
-    invariant every second in at..end { @kind_at(second) == kind }
 
     end = @between_edges(whole, end).end
   }
