@@ -19,3 +19,20 @@
 5. A level is the average of the sound energy that was measured. A gap never counts as silence.
 6. A poorly covered period gets no verdict.
 7. Any other period is judged against its own zone's limit for those hours.
+
+## Other rules that a user would notice
+- A boundary's own second belongs to the period that starts there.
+- A reading is taken to be steady, so both parts of one that's cut have its level.
+- Readings and averages are rounded to 0.1 dB before they're judged. A level equal to the limit is within it.
+- The verdict goes by the average. Minutes above go by each reading, so a period that's within can have some.
+- A poorly covered period still shows the level and the minutes above of what was measured.
+- A level of 0 or less, or above 200, is refused, as it's a meter's code for no reading.
+- Two readings that cover the same second at one site are refused, even if they're identical.
+- Any mistake in the input stops the run, and no report is printed.
+- A night has the date, and so the year, of the evening on which it began.
+- An extension is used when it's granted, whether or not anyone measured that night.
+- An extension must have hours in exactly one night. Any daytime hours that it names stay daytime.
+- A zone's extensions that overlap or touch make one period.
+- A site's periods run from its first reading to its last. A run of unmeasured ones is printed as one row.
+- Names of sites and zones must match the plan's exactly.
+- Times are whole seconds in the years 1 to 9998, on a clock that has no summer time.
