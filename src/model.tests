@@ -1,13 +1,15 @@
 // Compares whole surveys with a slow model that's written from the spec. The model labels every
 // 20-minute slot of a few days around a New Year, and calls none of the library's code.
+import arrays
 import ./assessment { Assessment, Coverage, Limits }
-import ./calendar { Extension }
-import ./decibels { Decibels }
-import ./helpers { time_at }
+import ./calendar { Extension, LateNight, YearUsage }
+import ./decibels { Decibels, Level }
+import ./helpers { date, time_at }
 import ./hours { Hours }
 import ./local_time { Span }
 import ./series { Reading }
-import ./survey { Plan, Report, Survey }
+import ./site { Findings }
+import ./survey { Plan, Report, SiteReport, Survey }
 import ./timetable { Kind, Period }
 
 const slot_seconds = 1200
@@ -16,17 +18,41 @@ const slots_per_day = 72
 table Zone | day: Int | night: Int | extension: Int {
   homes    | 55       | 45         | 65
   shops    | 66       | 56         | 76
+  wards    | 52       | 42         | 48
 }
+
+// Two sites share a zone, and neither the names nor the zones are in order.
+table Site | zone: Zone {
+  park     | :homes
+  market   | :shops
+  lane     | :homes
+  hospital | :wards
+}
+
+type Festival = visarjan | diwali
 
 // Nights 0 and 1 begin in 2026, and nights 2 and 3 in 2027.
 type Night = Int where 0 <= it <= 3
+const night_dates: List<Text> = ["2026-12-30", "2026-12-31", "2027-01-01", "2027-01-02"]
+
 type Dawn = Int where 0 <= it <= 21
-type Dusk = Int where 60 <= it < slots_per_day
+type Dusk = Int where 60 <= it <= slots_per_day
 type Slots = Int where 1 <= it <= 40
 type Loudness = Int where 40 <= it <= 80
+type Zones = List<Zone> where 1 <= it.size <= 3
 
-data Declared { night: Night, zone: Zone, start: u8, length: Slots }
-data Measured { gap: Slots?, length: Slots, level: Loudness }
+// An extension covers one slot of its night, and may go on for some slots on either side of it.
+data Declared {
+  name: Festival,
+  night: Night,
+  zones: Zones,
+  slot: u8,
+  before: Slots?,
+  after: Slots?,
+}
+
+// The readings of all the sites are added in order of `turn`.
+data Measured { gap: Slots?, length: Slots, level: Loudness, turn: u8 }
 
 data World {
   dawn: Dawn,
@@ -34,24 +60,29 @@ data World {
   allowed: Night,
   coverage: Coverage,
   declared: List<Declared>,
-  measured: List<Measured>,
-}
+  measured: [List<Measured>; 4],  // Each site has its own.
+} where dusk < dawn + slots_per_day
 
 // These lay out the inputs, for both the model and the library.
 
+// An extension may take in the daytime on both sides of its night, but no other night.
 fn World.slots_of(self, declared: Declared) -> (Int, Int) {
-  night_length = slots_per_day - @dusk + @dawn
-  start = declared.night * slots_per_day + @dusk + Int(declared.start) % night_length
-  (start, start + declared.length)
+  midnight = declared.night * slots_per_day
+  slot = midnight + @dusk + Int(declared.slot) % (slots_per_day - @dusk + @dawn)
+  start = max(slot - (declared.before else 0), midnight + @dawn)
+  end = min(slot + 1 + (declared.after else 0), midnight + slots_per_day + @dusk)
+  (start, end)
 }
 
+data Heard { site: Site, start: Int, end: Int, level: Int, turn: u8 }
+
 // Readings follow one another for five days, which is past the last night that can be declared.
-fn World.readings(self) -> List<(Int, Int, Int)> {
-  var readings = List<(Int, Int, Int)>(), at = 0
-  for one in @measured {
+fn World.readings(self, site: Site) -> List<Heard> {
+  var readings = List<Heard>(), at = 0
+  for one in @measured[Int(site)] {
     if at > 5 * slots_per_day { break }
     at += one.gap else 0
-    readings.push((at, at + one.length, one.level))
+    readings.push(Heard { site, start: at, end: at + one.length, level: one.level, turn: one.turn })
     at += one.length
   }
 
@@ -77,18 +108,31 @@ fn World.kind(self, zone: Zone, slot: Int) -> Kind {
   if @dawn <= slot.floor_mod(slots_per_day) < @dusk { return :day }
   for one in @declared {
     (start, end) = @slots_of(one)
-    if one.zone == zone and start <= slot < end and @is_granted(one.night) { return :extension }
+    if one.zones.has(zone) and start <= slot < end and @is_granted(one.night) { return :extension }
   }
 
   :night
 }
 
-fn World.expected(self, zone: Zone) -> List<Assessment> {
+// Each level lasted for one slot.
+fn average(levels: [Int]) -> Level? {
+  if levels.is_empty() { return none }
+  var energy = 0.0
+  for level in levels { energy += 10.0.pow(F64(level) / 10.0) / F64(levels.size) }
+  Level(Decibels.units(try (100.0 * energy.log10()).round().to_int()))
+}
+
+fn World.expected_site(self, site: Site) -> SiteReport {
   var heard = Map<Int, Int>()
-  for (start, end, level) in @readings() {
-    for slot in start..end { heard[slot] = level }
+  for reading in @readings(site) {
+    for slot in reading.start..reading.end { heard[slot] = reading.level }
   }
 
+  findings = Findings { periods: @periods(site.zone, heard), level: average(heard.values()) }
+  SiteReport { name: site.name, zone: site.zone.name, findings }
+}
+
+fn World.periods(self, zone: Zone, heard: Map<Int, Int>) -> List<Assessment> {
   slots = List.filled_by(9 * slots_per_day, index => index - slots_per_day)
   runs = slots.chunks_by(slot => @kind(zone, slot))
   first = runs.find_where(run => run.any(slot => heard.has(slot))) else return []
@@ -106,27 +150,45 @@ fn World.judged(self, zone: Zone, run: [Int], levels: [Int]) -> Assessment {
     :extension => zone.extension
   }
 
-  var energy = 0.0
-  for level in levels { energy += 10.0.pow(F64(level) / 10.0) / F64(levels.size) }
-  tenths = if levels.is_empty() { none } else { (100.0 * energy.log10()).round().to_int() }
   is_covered = levels.size * 100 >= run.size * @coverage
   Assessment {
     period: Period { kind, span: span(run[0], run[0] + run.size) },
     limit: Decibels(limit),
     measured_seconds: levels.size * slot_seconds,
     seconds_above: levels.count(level => level > limit) * slot_seconds,
-    level: tenths.map(units => Decibels.units(units)),
-    verdict: if is_covered and tenths is some(units) {
-      if units > limit * 10 { :over } else { :within }
+    level: average(levels),
+    verdict: if is_covered and average(levels) is some(level) {
+      if level > Decibels(limit) { :over } else { :within }
     } else {
       none
     },
   }
 }
 
-// The library, with one site in each zone. Both hear the same readings.
-fn World.report(self) -> Report {
-  var survey = Survey(Plan {
+fn World.expected_year(self, year: Int) -> YearUsage? {
+  nights = [0, 1, 2, 3].filter(night => 2026 + night / 2 == year and @is_declared(night))
+  if nights.is_empty() { return none }
+  YearUsage {
+    year,
+    used: min(nights.size, @allowed),
+    allowed: @allowed,
+    nights: nights.map(night => @late_night(night)),
+  }
+}
+
+fn World.late_night(self, night: Int) -> LateNight {
+  var names = List<Text>()
+  for one in @declared {
+    if one.night == night { names.push_unique(one.name.name) }
+  }
+
+  LateNight { date: date(night_dates[night]), names, is_granted: @is_granted(night) }
+}
+
+// The library.
+
+fn World.plan(self) -> Plan {
+  Plan {
     hours: Hours { day_starts: @dawn * slot_seconds, night_starts: @dusk * slot_seconds },
     zones: Map.of(
       Zone.all,
@@ -139,35 +201,58 @@ fn World.report(self) -> Report {
         },
       ),
     ),
-    sites: Map.of(Zone.all, zone => ("by the {zone.name}", Text(zone.name))),
+    sites: Map.of(Site.all, site => (Text(site.name), Text(site.zone.name))),
     extensions: @declared.map(one => {
       (start, end) = @slots_of(one)
-      Extension { name: "Festival", zones: [one.zone.name], span: span(start, end) }
+      zones = one.zones.map(zone => Text(zone.name))
+      Extension { name: one.name.name, zones, span: span(start, end) }
     }),
     extensions_per_year: @allowed,
     min_coverage: @coverage,
-  })
+  }
+}
 
-  for (start, end, level) in @readings().reversed() {
-    reading = Reading { span: span(start, end), level: Decibels(level) }
-    for zone in Zone.all { survey.add("by the {zone.name}", reading) }
+fn World.report(self) -> Report {
+  var survey = Survey(@plan())
+  for one in Site.all.flat_map(site => @readings(site)).sorted_by(one => one.turn) {
+    reading = Reading { span: span(one.start, one.end), level: Decibels(one.level) }
+    survey.add(one.site.name, reading)
   }
 
   survey.report()
 }
 
-test "a survey agrees with the model" (world: World) {
+fn compare_with_model(world: World) {
   report = world.report()
-  for index, zone in Zone.all {
-    expect report.sites[index].findings.periods == world.expected(zone)
-  }
+  expect report.sites == Site.all.map(site => world.expected_site(site))
+  expect report.years == [2026, 2027].filter_map(year => world.expected_year(year))
+}
 
-  dates = ["2026-12-30", "2026-12-31", "2027-01-01", "2027-01-02"]
-  declared = [0, 1, 2, 3].filter(night => world.is_declared(night))
-  expect report.years.flat_map(
-    year => year.nights.map(night => "{year.year} {night.date} {night.is_granted}")
-  ) == declared.map(night => "{2026 + night / 2} {dates[night]} {world.is_granted(night)}")
-  for year in report.years {
-    expect year.used == year.nights.count(night => night.is_granted)
-  }
+test "a survey agrees with the model" (world: World) { compare_with_model(world) }
+
+// Generated worlds are often short, so this one has every site measure every night, for each
+// choice of the hours at which a night may begin and end.
+test "a busy survey agrees with the model, wherever its nights begin and end" {
+  (dawn, dusk) = each((18, 66), (18, slots_per_day), (1, slots_per_day), (0, 66), (0, 71))
+  everywhere: Zones = [:wards, :shops, :homes]
+  compare_with_model(World {
+    dawn,
+    dusk,
+    allowed: each(0, 1, 2),
+    coverage: 80,
+    declared: [
+      Declared { name: :diwali, night: 3, zones: everywhere, slot: 3, before: none, after: 2 },
+      Declared { name: :visarjan, night: 1, zones: [:homes], slot: 0, before: 40, after: 8 },
+      Declared { name: :diwali, night: 1, zones: [:wards, :shops], slot: 7, before: 1, after: 40 },
+      Declared { name: :visarjan, night: 0, zones: [:shops, :homes], slot: 2, before: 9, after: 1 },
+      Declared { name: :visarjan, night: 1, zones: [:homes], slot: 12, before: none, after: none },
+      Declared { name: :diwali, night: 2, zones: everywhere, slot: 0, before: 40, after: 40 },
+    ],
+    measured: arrays.map([3, 5, 7, 11], step => List.filled_by(90, index => Measured {
+      gap: if index % step == 0 { 2 } else { none },
+      length: step,
+      level: 40 + index * step % 41,
+      turn: u8.wrap(index * 101),
+    })),
+  })
 }
