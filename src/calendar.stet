@@ -94,8 +94,7 @@ pub spec fn Calendar.is_extended(self, zone: Str, second: Int) -> Bool {
 }
 
 pub spec fn Calendar.is_in_granted_night(self, second: Int) -> Bool {
-  not @hours.is_day(second)
-    and @granted.any(night => night.day_number() == @hours.day_number(second))
+  @granted.any(night => @hours.is_in_night_of(night, second))
 }
 
 pub spec fn Extension.names(self, zone: Str, second: Int) -> Bool {

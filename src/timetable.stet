@@ -11,6 +11,9 @@ pub data Period { kind: Kind, span: Span }
 pub data Timetable { hours: Hours, extended: List<Span> }
 
 pub fn Timetable.kind_at(self, second: Int) -> Kind {
+  // No extension changes the daytime.
+  claim (result == :day) == @hours.is_day(second)
+
   if @hours.is_day(second) { return :day }
   if @extended.any(span => span.has(second)) { :extension } else { :night }
 }
