@@ -1,7 +1,7 @@
 // Judging one period at one site.
 import ./decibels { Level }
 import ./local_time { Span }
-import ./series { Reading, Series }
+import ./series { Reading, Series, seconds_in }
 import ./timetable { Kind, Period }
 
 // The share of a period, in percent, that has to be measured before it gets a verdict.
@@ -58,10 +58,6 @@ fn judge(level: Level, limit: Level) -> Verdict {
   if level > limit { :over } else { :within }
 }
 
-pub spec fn seconds_in(reading: Reading, span: Span) -> Int {
-  max(0, min(reading.span.end, span.end) - max(reading.span.start, span.start))
-}
-
 // The figures come from all the seconds that were measured in the period, and from no others.
 pub spec fn Assessment.measures(self, readings: [Reading]) -> Bool {
   span = @period.span
@@ -74,12 +70,19 @@ pub spec fn Assessment.measures(self, readings: [Reading]) -> Bool {
 
 // A poorly covered period has no verdict, and any other is judged by the limit for its kind.
 pub spec fn Assessment.is_judged_by(self, limits: Limits, min_coverage: Int) -> Bool {
-  if @limit != limits.during(@period.kind) { return false }
+  if not limits.has_for(@period.kind, @limit) { return false }
   if @measured_seconds * 100 < (@period.span.end - @period.span.start) * min_coverage {
     return @verdict is none
   }
 
   @level is some(level) and @verdict is some(verdict) and (verdict == :over) == (level > @limit)
+}
+
+// This doesn't call `during`, so that a slip there can't change the claims too.
+pub spec fn Limits.has_for(self, kind: Kind, limit: Level) -> Bool {
+  (kind == :day and limit == @day)
+    or (kind == :night and limit == @night)
+    or (kind == :extension and limit == @extension)
 }
 
 proof fn parts_add_up(readings: [Reading], span: Span, limit: Level) {

@@ -6,8 +6,18 @@ import ./local_time { Span, StatedSpan, Time }
 pub data Reading { span: StatedSpan, level: Level }
 
 pub fn Reading.part_in(self, span: Span) -> Sound? {
+  // The part has the reading's level, for just the seconds that are in the span.
+  claim (result is none) == (seconds_in(self, span) == 0)
+  claim if result is some(sound) {
+    sound.level == @level and sound.seconds == seconds_in(self, span)
+  }
+
   part = try @span.overlap(span)
   Sound { level: @level, seconds: part.seconds() }
+}
+
+pub spec fn seconds_in(reading: Reading, span: Span) -> Int {
+  max(0, min(reading.span.end, span.end) - max(reading.span.start, span.start))
 }
 
 // Two readings both cover the second `at`. Keeping both would count it twice, and nothing says

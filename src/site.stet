@@ -1,7 +1,7 @@
 // All the periods of one site, and their totals.
-import ./assessment { Assessment, Coverage, Limits, seconds_in }
+import ./assessment { Assessment, Coverage, Limits }
 import ./decibels { Level }
-import ./series { Reading, Series }
+import ./series { Reading, Series, seconds_in }
 import ./timetable { Timetable }
 
 pub data Findings {
