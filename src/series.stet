@@ -33,6 +33,14 @@ pub type Series { pub readonly readings: List<Reading> }
 // The readings may be in any order.
 pub fn Series.new(take readings: List<Reading>) -> Series {
   claim if succeeds { is_permutation(result.readings, old readings) }
+  claim if succeeds { result.readings == in_order(old readings) }
+
+  // Readings are refused just if some second is in two of them, and the failure names one that is.
+  claim if succeeds {
+    every second: Int { times_measured(old readings, second) <= 1 }
+  }
+
+  claim if fails overlap { times_measured(old readings, overlap.at) >= 2 }
 
   readings.sort_by(reading => reading.span.start)
   for index in 1..readings.size {
@@ -40,7 +48,20 @@ pub fn Series.new(take readings: List<Reading>) -> Series {
     if at < readings[index - 1].span.end { fail Overlap { at } }
   }
 
+  prove every second: Int { times_measured(old readings, second) <= 1 } by {
+    measured_once(readings, second)
+    prove times_measured(old readings, second) == times_measured(readings, second)
+  }
+
   Series { readings }
+}
+
+pub spec fn in_order(readings: [Reading]) -> [Reading] {
+  readings.sorted_by(reading => reading.span.start)
+}
+
+pub spec fn times_measured(readings: [Reading], second: Int) -> Int {
+  readings.count(reading => reading.span.has(second))
 }
 
 // Returns the span from the first reading to the last, or none if there are no readings.
@@ -64,4 +85,14 @@ pub fn Series.cut(self, span: Span) -> List<Sound> {
   first = @readings.partition_point(reading => reading.span.end <= span.start)
   past = @readings.partition_point(reading => reading.span.start < span.end)
   @readings[first..past].filter_map(reading => reading.part_in(span))
+}
+
+proof fn measured_once(readings: [Reading], second: Int) {
+  require every later in 0..readings.size {
+    every earlier in 0..later { readings[earlier].span.end <= readings[later].span.start }
+  }
+
+  claim times_measured(readings, second) <= 1
+
+  if not readings.is_empty() { measured_once(readings[..readings.size - 1], second) }
 }
