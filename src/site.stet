@@ -1,6 +1,6 @@
 // All the periods of one site, and their totals.
 import ./assessment { Assessment, Coverage, Limits }
-import ./decibels { Level }
+import ./decibels { Level, Sound }
 import ./series { Reading, Series, seconds_in }
 import ./timetable { Timetable }
 
@@ -27,22 +27,47 @@ pub fn assess(
       and row.is_judged_by(limits, min_coverage)
   }
 
-  // Every measured second falls in exactly one period.
-  claim every reading in series.readings {
-    every second in reading.span.start..reading.span.end {
-      result.periods.count(row => row.period.span.has(second)) == 1
-    }
-  }
-
-  // No measured time is lost or invented.
-  claim result.periods.sum(row => row.measured_seconds)
-    == series.readings.sum(reading => reading.span.end - reading.span.start)
+  claim result.counts_each_second_once(series.readings)
+  claim result.runs_from_first_to_last(series.readings)
+  claim result.has_level_of(series.readings)
 
   extent = series.extent() else return Findings { periods: [], level: none }
   periods = timetable.periods_over(extent)
     .map(period => assessment.assess(series, period, limits, min_coverage))
   proof periods_add_up(periods, series.readings)
   Findings { periods, level: decibels.energy_average(series.cut(extent)) }
+}
+
+// Every measured second falls in exactly one period, and no measured time is lost or invented.
+pub spec fn Findings.counts_each_second_once(self, readings: [Reading]) -> Bool {
+  @periods.sum(row => row.measured_seconds)
+      == readings.sum(reading => reading.span.end - reading.span.start)
+    and every reading in readings {
+      every second in reading.span.start..reading.span.end {
+        @periods.count(row => row.period.span.has(second)) == 1
+      }
+    }
+}
+
+// The periods follow one another with none left out, so one that nobody measured is still listed.
+// None is wholly before the first reading or after the last.
+pub spec fn Findings.runs_from_first_to_last(self, readings: [Reading]) -> Bool {
+  (every index in 1..@periods.size {
+    @periods[index - 1].period.span.end == @periods[index].period.span.start
+  })
+    and every row in @periods {
+      readings.any(reading => reading.span.start < row.period.span.end)
+        and readings.any(reading => row.period.span.start < reading.span.end)
+    }
+}
+
+// The site's level is the average of all its readings, each for its whole length, and of no gap.
+pub spec fn Findings.has_level_of(self, readings: [Reading]) -> Bool {
+  (@level is none) == readings.is_empty()
+    and @level == decibels.energy_average(readings.map(reading => Sound {
+      level: reading.level,
+      seconds: reading.span.end - reading.span.start,
+    }))
 }
 
 proof fn periods_add_up(rows: [Assessment], readings: [Reading]) {

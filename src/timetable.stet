@@ -27,11 +27,25 @@ pub fn Timetable.periods_over(self, span: StatedSpan) -> List<Period> {
     result.count(period => period.span.has(second)) == 1
   }
 
+  // Each begins where the last one ended, and none lies outside the span.
+  claim every index in 1..result.size { result[index - 1].span.end == result[index].span.start }
+  claim every period in result {
+    period.span.start < span.end and span.start < period.span.end
+  }
+
   var periods = List<Period>(), at: Time = span.start
   while at < span.end {
     // Each period ends where the kind changes, so the next can't reach back into it.
     invariant periods.is_empty() and at == span.start or @kind_at(at - 1) != @kind_at(at)
     invariant every period in periods { @is_period(period) and period.span.end <= at }
+    invariant periods.is_empty() or periods[periods.size - 1].span.end == at
+    invariant every index in 1..periods.size {
+      periods[index - 1].span.end == periods[index].span.start
+    }
+
+    invariant every period in periods {
+      period.span.start < span.end and span.start < period.span.end
+    }
 
     next = @period_at(at)
     periods.push(next)
