@@ -21,27 +21,22 @@ pub type Calendar {
   claim every night in @granted { @granted.count(other => other == night) == 1 }
   claim every year: Int { allowance.used_in(@granted, year) <= @nights_per_year }
 
+  // Only a declared night is granted, and one is refused only if earlier ones used up its year.
+  claim every night in @granted {
+    @extensions.any(extension => @hours.only_night_in(extension.span) == night)
+  }
+
+  claim every extension in @extensions {
+    @hours.only_night_in(extension.span) is some(night)
+      and (@granted.has(night) or allowance.is_used_up_before(@granted, night, @nights_per_year))
+  }
+
 pub fn Calendar.new(hours: Hours, nights_per_year: Size, extensions: [Extension]) -> Calendar {
   claim fails == extensions.any(extension => hours.only_night_in(extension.span) is none)
   claim if succeeds {
     result.hours == hours
       and result.nights_per_year == nights_per_year
       and result.extensions == extensions
-  }
-
-  // Only a declared night is granted, and one is refused only if earlier ones used up its year.
-  claim if succeeds {
-    every night in result.granted {
-      extensions.any(extension => hours.only_night_in(extension.span) == night)
-    }
-  }
-
-  claim if succeeds {
-    every extension in extensions {
-      hours.only_night_in(extension.span) is some(night)
-        and (result.granted.has(night)
-          or allowance.is_used_up_before(result.granted, night, nights_per_year))
-    }
   }
 
   declared = extensions.map(extension => {
@@ -82,7 +77,7 @@ fn Calendar.granted_spans(self, zone: Str) -> List<Span> {
             and @extensions[..index].any(each => each.names(zone, second)))
     }
 
-    is_granted = @granted.has(@night_of(extension))
+    is_granted = @hours.only_night_in(extension.span) is some(night) and @granted.has(night)
     if is_granted and extension.zones.has(zone) { spans.push(extension.span) }
   }
 
@@ -101,10 +96,6 @@ pub spec fn Extension.names(self, zone: Str, second: Int) -> Bool {
   @zones.has(zone) and @span.has(second)
 }
 
-fn Calendar.night_of(self, extension: Extension) -> Date {
-  @hours.only_night_in(extension.span) else panic("a calendar's extensions each have one night")
-}
-
 // A night for which extensions were declared, with their names.
 pub data LateNight { date: Date, names: List<Text>, is_granted: Bool }
 
@@ -112,26 +103,150 @@ pub data YearUsage { year: Int, used: Int, allowed: Size, nights: List<LateNight
 
 // Returns each year that has a declared night, and those nights, in order.
 pub fn Calendar.usage(self) -> List<YearUsage> {
-  claim every usage in result {
-    usage.used == allowance.used_in(@granted, usage.year) and usage.allowed == @nights_per_year
-  }
+  claim @is_usage(result)
 
   nights = @late_nights()
-  nights.group_by(night => night.date.year).map((year, in_year) => YearUsage {
+  by_year = nights.group_by(night => night.date.year)
+  prove every year, in_year in by_year {
+    in_year == nights.filter(night => night.date.year == year)
+  }
+
+  prove every _, in_year in by_year { not in_year.is_empty() }
+  prove every _, in_year in by_year { are_in_order(in_year) }
+  prove every year, in_year in by_year {
+    every night in in_year { night.date.year == year and @is_late_night(night) }
+  }
+
+  prove every year, in_year in by_year {
+    in_year.count(night => night.is_granted) == allowance.used_in(@granted, year)
+  } by {
+    granted_are_listed(self, in_year, year)
+  }
+
+  years = by_year.map((year, in_year) => YearUsage {
     year,
     used: allowance.used_in(@granted, year),
     allowed: @nights_per_year,
     nights: in_year,
   })
+
+  prove every usage in years { @is_year_usage(usage) }
+  prove every night in nights { years.any(usage => usage.nights.has(night)) }
+  years
 }
 
 fn Calendar.late_nights(self) -> List<LateNight> {
-  by_night = @extensions.group_by(extension => @night_of(extension))
-  nights = by_night.map((date, extensions) => LateNight {
-    date,
-    names: Set.of(extensions.map(extension => extension.name)).keys(),
-    is_granted: @granted.has(date),
+  claim every night in result { @is_late_night(night) }
+  claim every extension in @extensions {
+    result.any(night => @hours.only_night_in(extension.span) == night.date)
+  }
+
+  claim are_in_order(result)
+
+  by_night = @extensions.group_by(extension => @hours.only_night_in(extension.span))
+  prove every key, group in by_night { key is not none and not group.is_empty() }
+  prove every key, group in by_night {
+    every extension in group {
+      @extensions.has(extension) and @hours.only_night_in(extension.span) == key
+    }
+  }
+
+  prove every key, group in by_night {
+    every extension in @extensions {
+      if @hours.only_night_in(extension.span) == key { group.has(extension) }
+    }
+  }
+
+  nights = by_night.map((night, extensions) => {
+    date = night else panic("a calendar's extensions each have one night")
+    LateNight { date, names: names_of(extensions), is_granted: @granted.has(date) }
   })
 
+  prove every night in nights { @is_late_night(night) }
+  prove every key, _ in by_night { nights.any(night => key == night.date) }
+  prove every extension in @extensions {
+    nights.any(night => @hours.only_night_in(extension.span) == night.date)
+  }
+
+  prove every index, night in nights { by_night.keys()[index] == night.date }
+  prove nights.all_distinct(night => night.date)
+  proof permutation_distinct(nights.sorted_by(night => night.date), nights, night => night.date)
   nights.sorted_by(night => night.date)
+}
+
+fn names_of(extensions: [Extension]) -> List<Text> {
+  claim every name in result { extensions.any(extension => extension.name == name) }
+  claim every extension in extensions { result.has(extension.name) }
+
+  Set.of(extensions.map(extension => extension.name)).keys()
+}
+
+// Each declared night is listed once, under its own year, and nothing else is.
+pub spec fn Calendar.is_usage(self, years: [YearUsage]) -> Bool {
+  (every usage in years { @is_year_usage(usage) })
+    and years.all_distinct(usage => usage.year)
+    and every extension in @extensions {
+      years.any(
+        usage => usage.nights.any(night => @hours.only_night_in(extension.span) == night.date)
+      )
+    }
+}
+
+pub spec fn Calendar.is_year_usage(self, usage: YearUsage) -> Bool {
+  usage.allowed == @nights_per_year
+    and usage.used == allowance.used_in(@granted, usage.year)
+    and usage.used == usage.nights.count(night => night.is_granted)
+    and not usage.nights.is_empty()
+    and are_in_order(usage.nights)
+    and every night in usage.nights { night.date.year == usage.year and @is_late_night(night) }
+}
+
+// The night was declared, has the names that it was declared under, and says if it was granted.
+pub spec fn Calendar.is_late_night(self, night: LateNight) -> Bool {
+  night.is_granted == @granted.has(night.date)
+    and not night.names.is_empty()
+    and (every name in night.names {
+      @extensions.any(
+        extension => extension.name == name and @hours.only_night_in(extension.span) == night.date
+      )
+    })
+    and every extension in @extensions {
+      if @hours.only_night_in(extension.span) == night.date { night.names.has(extension.name) }
+    }
+}
+
+pub spec fn are_in_order(nights: [LateNight]) -> Bool {
+  every later in 0..nights.size {
+    every earlier in 0..later { nights[earlier].date < nights[later].date }
+  }
+}
+
+// A year's granted dates and its nights that are marked as granted are the same, with no repeats.
+proof fn granted_are_listed(calendar: Calendar, nights: [LateNight], year: Int) {
+  require are_in_order(nights)
+  require every night in nights {
+    night.date.year == year and night.is_granted == calendar.granted.has(night.date)
+  }
+
+  require every date in calendar.granted {
+    date.year != year or nights.any(night => night.date == date)
+  }
+
+  claim nights.count(night => night.is_granted) == calendar.granted.count(date => date.year == year)
+
+  prove every night in nights {
+    calendar.granted.sum(date => Int(date == night.date)) == Int(night.is_granted)
+  }
+
+  prove every date in calendar.granted {
+    nights.sum(night => Int(date == night.date)) == Int(date.year == year)
+  }
+
+  sum_by_rows_or_columns(
+    nights,
+    calendar.granted,
+    (night, date) => Int(date == night.date),
+    night => Int(night.is_granted),
+    date => Int(date.year == year),
+  )
 }
