@@ -45,11 +45,10 @@ pub type Survey { calendar: Calendar, min_coverage: Coverage, sites: Map<Text, S
 type Site { zone: Text, limits: Limits, readings: List<Reading> = [] }
 
 pub fn Survey.new(plan: Plan) -> Survey fails Problem {
-  // Each site gets the limits of its own zone.
+  claim succeeds == plan.fits_together()
+  claim if succeeds { result.follows(plan) }
   claim if succeeds {
-    every name, entry in result.sites {
-      plan.sites.get(name) == entry.zone and plan.zones.get(entry.zone) == entry.limits
-    }
+    every _, entry in result.sites { entry.readings.is_empty() }
   }
 
   // An extension for no zone, or a misspelled one, would use up a night and permit nothing.
@@ -75,6 +74,20 @@ pub fn Survey.new(plan: Plan) -> Survey fails Problem {
 
 // Readings may be added in any order, so it's `report` that refuses any that overlap.
 pub fn Survey.add(edit self, site_name: Str, reading: Reading) fails Problem {
+  claim succeeds == (old @sites).has(site_name)
+  claim if fails { identical(self, old self) }
+
+  // The reading goes to the site that's named, and nothing else changes.
+  claim identical(self, Survey { ..old self, sites: @sites })
+  claim @sites.keys() == (old @sites).keys()
+  claim every name, before in old @sites {
+    @sites.get(name) is some(after)
+      and after.zone == before.zone
+      and after.limits == before.limits
+      and after.readings
+        == if name == site_name { before.readings + [reading] } else { before.readings }
+  }
+
   edit found = @sites.get(site_name) else fail :unknown_site(site_name)
   found.readings.push(reading)
 }
@@ -89,4 +102,25 @@ pub fn Survey.report(self) -> Report fails Problem {
   }
 
   Report { sites, years: @calendar.usage() }
+}
+
+// Every zone that's named has limits, and each extension has a zone and exactly one night.
+pub spec fn Plan.fits_together(self) -> Bool {
+  (every _, zone in @sites { @zones.has(zone) }) and every extension in @extensions {
+    not extension.zones.is_empty()
+      and extension.zones.all(zone => @zones.has(zone))
+      and @hours.only_night_in(extension.span) is not none
+  }
+}
+
+// The survey has the plan's settings and all of its sites, each with the limits of its own zone.
+pub spec fn Survey.follows(self, plan: Plan) -> Bool {
+  @calendar.hours == plan.hours
+    and @calendar.nights_per_year == plan.extensions_per_year
+    and @calendar.extensions == plan.extensions
+    and @min_coverage == plan.min_coverage
+    and @sites.keys() == plan.sites.keys()
+    and every name, entry in @sites {
+      plan.sites.get(name) == entry.zone and plan.zones.get(entry.zone) == entry.limits
+    }
 }
