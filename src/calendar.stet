@@ -3,7 +3,7 @@ import time { Date }
 import ./allowance
 import ./hours { Hours }
 import ./local_time { Span, StatedSpan }
-import ./timetable { Timetable }
+import ./timetable { Kind, Period, Timetable }
 
 // Permission for loudspeakers in some zones, for some hours of one night. Those may begin or end
 // in the daytime, since notices often say "from 6 am to midnight".
@@ -60,6 +60,8 @@ pub fn Calendar.timetable(self, zone: Str) -> Timetable {
     (result.kind_at(second) == :extension) == @is_extended(zone, second)
   }
 
+  claim every second: Int { result.kind_at(second) == @kind_at(zone, second) }
+
   Timetable { hours: @hours, extended: @granted_spans(zone) }
 }
 
@@ -82,6 +84,23 @@ fn Calendar.granted_spans(self, zone: Str) -> List<Span> {
   }
 
   spans
+}
+
+// A period has one kind of time throughout, and goes on for as long as that kind does.
+pub spec fn Calendar.is_period(self, zone: Str, period: Period) -> Bool {
+  @kind_at(zone, period.span.start - 1) != period.kind
+    and @kind_at(zone, period.span.end) != period.kind
+    and every second in period.span.start..period.span.end { @kind_at(zone, second) == period.kind }
+}
+
+pub spec fn Calendar.kind_at(self, zone: Str, second: Int) -> Kind {
+  if @hours.is_day(second) {
+    :day
+  } else if @is_extended(zone, second) {
+    :extension
+  } else {
+    :night
+  }
 }
 
 pub spec fn Calendar.is_extended(self, zone: Str, second: Int) -> Bool {

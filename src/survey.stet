@@ -3,7 +3,7 @@ import ./assessment { Coverage, Limits }
 import ./calendar { Calendar, Extension, YearUsage }
 import ./hours { Hours }
 import ./local_time { Time }
-import ./series { Reading, Series }
+import ./series { Reading, Series, in_order, times_measured }
 import ./site { Findings }
 
 pub data Plan {
@@ -94,10 +94,34 @@ pub fn Survey.add(edit self, site_name: Str, reading: Reading) fails Problem {
 
 // Reports on every site, in the plan's order.
 pub fn Survey.report(self) -> Report fails Problem {
+  // It's refused just if a second was measured twice at one site, and the failure says where.
+  claim if succeeds {
+    every _, entry in @sites {
+      every second: Int { times_measured(entry.readings, second) <= 1 }
+    }
+  }
+
+  claim if fails problem {
+    problem is :measured_twice(name, at)
+      and @sites.get(name) is some(entry)
+      and times_measured(entry.readings, at) >= 2
+  }
+
+  claim if succeeds { result.sites.map(one => one.name) == @sites.keys() }
+  claim if succeeds {
+    every one in result.sites { @is_site_report(one) }
+  }
+
+  claim if succeeds { @calendar.is_usage(result.years) }
+
   var sites = List<SiteReport>()
   for name, entry in @sites {
+    invariant every one in sites { @is_site_report(one) }
+
     series = Series(entry.readings) catch overlap { fail :measured_twice(name, overlap.at) }
     findings = site.assess(series, @calendar.timetable(entry.zone), entry.limits, @min_coverage)
+    prove every row in findings.periods { @calendar.is_period(entry.zone, row.period) }
+    prove @is_site_report(SiteReport { name, zone: entry.zone, findings })
     sites.push(SiteReport { name, zone: entry.zone, findings })
   }
 
@@ -122,5 +146,21 @@ pub spec fn Survey.follows(self, plan: Plan) -> Bool {
     and @sites.keys() == plan.sites.keys()
     and every name, entry in @sites {
       plan.sites.get(name) == entry.zone and plan.zones.get(entry.zone) == entry.limits
+    }
+}
+
+// The findings come from the site's own readings, and are judged by its own zone's hours and
+// limits.
+pub spec fn Survey.is_site_report(self, report: SiteReport) -> Bool {
+  entry = @sites.get(report.name) else return false
+  readings = in_order(entry.readings)
+  report.zone == entry.zone
+    and report.findings.counts_each_second_once(readings)
+    and report.findings.runs_from_first_to_last(readings)
+    and report.findings.has_level_of(readings)
+    and every row in report.findings.periods {
+      @calendar.is_period(entry.zone, row.period)
+        and row.measures(readings)
+        and row.is_judged_by(entry.limits, @min_coverage)
     }
 }
