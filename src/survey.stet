@@ -149,6 +149,10 @@ pub spec fn Survey.follows(self, plan: Plan) -> Bool {
     }
 }
 
+pub spec fn Survey.readings_at(self, name: Str) -> [Reading] {
+  if @sites.get(name) is some(entry) { entry.readings } else { [] }
+}
+
 // The findings come from the site's own readings, and are judged by its own zone's hours and
 // limits.
 pub spec fn Survey.is_site_report(self, report: SiteReport) -> Bool {
