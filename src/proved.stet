@@ -1,7 +1,11 @@
 // The spec's rules, claimed of a whole use of the library: make a Survey, add readings, and ask for
 // its report. These claims name only what a caller gives and gets. The command doesn't use this.
+import time { Date }
+import ./calendar { Calendar, YearUsage }
 import ./series { Reading, in_order, seconds_in, times_measured }
 import ./survey { Plan, Report, SiteReport, Survey }
+import ./timetable { Period }
+import ./allowance
 
 pub data Submitted { site: Text, reading: Reading }
 
@@ -39,6 +43,45 @@ pub fn report_on(plan: Plan, submitted: [Submitted]) -> Report {
     }
   }
 
+  // No period has a second that belongs under another limit. So an extension never covers a zone or
+  // an hour that it doesn't name, and a granted one is never held to the night limit.
+  claim if succeeds {
+    every one in result.sites {
+      every row in one.findings.periods { has_right_kind(plan, result, one.zone, row.period) }
+    }
+  }
+
+  // A night is listed once if any extension has hours in it, on either side of midnight, and
+  // otherwise not at all. It's listed under the year in which it began.
+  claim if succeeds { result.years.all_distinct(usage => usage.year) }
+  claim if succeeds {
+    every usage in result.years {
+      usage.nights.all_distinct(night => night.date)
+        and usage.nights.all(night => night.date.year == usage.year)
+    }
+  }
+
+  claim if succeeds {
+    every date: Date {
+      is_listed(result, date)
+        == plan.extensions.any(extension => plan.hours.reaches_night_of(date, extension.span))
+    }
+  }
+
+  // Each granted night uses one extension, and no year uses more than the plan allows. A night is
+  // refused only when they have all gone to earlier nights.
+  claim if succeeds {
+    every usage in result.years {
+      usage.used == usage.nights.count(night => night.is_granted)
+        and usage.used <= plan.extensions_per_year
+        and usage.allowed == plan.extensions_per_year
+    }
+  }
+
+  claim if succeeds {
+    every usage in result.years { refuses_only_when_used_up(usage) }
+  }
+
   var survey = Survey(plan)
   for index, one in submitted {
     invariant survey.follows(plan)
@@ -61,7 +104,48 @@ pub fn report_on(plan: Plan, submitted: [Submitted]) -> Report {
     order_is_ignored(one, readings_at(submitted, one.name))
   }
 
+  spec calendar = survey.own_calendar()
+  prove every date: Date { is_granted(report, date) == calendar.granted.has(date) }
+  prove every one in report.sites {
+    every row in one.findings.periods { has_right_kind(plan, report, one.zone, row.period) }
+  } by {
+    kinds_follow_the_plan(plan, report, calendar, one.zone, row.period)
+  }
+
+  prove every usage in report.years { refuses_only_when_used_up(usage) } by {
+    refused_nights_come_last(calendar, usage)
+  }
+
   report
+}
+
+pub spec fn has_right_kind(plan: Plan, report: Report, zone: Str, period: Period) -> Bool {
+  every second in period.span.start..period.span.end {
+    is_named = plan.extensions.any(extension => extension.names(zone, second))
+    every date: Date {
+      if plan.hours.is_in_day_of(date, second) {
+        period.kind == :day
+      } else if plan.hours.is_in_night_of(date, second) {
+        period.kind == if is_named and is_granted(report, date) { :extension } else { :night }
+      }
+    }
+  }
+}
+
+pub spec fn refuses_only_when_used_up(usage: YearUsage) -> Bool {
+  every night in usage.nights {
+    night.is_granted
+      or (usage.used == usage.allowed
+        and usage.nights.all(other => not other.is_granted or other.date < night.date))
+  }
+}
+
+pub spec fn is_listed(report: Report, date: Date) -> Bool {
+  report.years.any(usage => usage.nights.any(night => night.date == date))
+}
+
+pub spec fn is_granted(report: Report, date: Date) -> Bool {
+  report.years.any(usage => usage.nights.any(night => night.date == date and night.is_granted))
 }
 
 pub spec fn readings_at(submitted: [Submitted], name: Str) -> [Reading] {
@@ -78,4 +162,39 @@ pub spec fn fit_plan(submitted: [Submitted], plan: Plan) -> Bool {
 proof fn order_is_ignored(one: SiteReport, readings: [Reading]) {
   require one.findings.counts_each_second_once(in_order(readings))
   claim one.findings.counts_each_second_once(readings)
+}
+
+proof fn kinds_follow_the_plan(
+  plan: Plan,
+  report: Report,
+  calendar: Calendar,
+  zone: Str,
+  period: Period,
+) {
+  require calendar.hours == plan.hours and calendar.extensions == plan.extensions
+  require every date: Date { is_granted(report, date) == calendar.granted.has(date) }
+  require calendar.is_period(zone, period)
+  claim has_right_kind(plan, report, zone, period)
+
+  prove every second in period.span.start..period.span.end {
+    calendar.kind_at(zone, second) == period.kind
+  }
+
+  prove every second in period.span.start..period.span.end {
+    every date: Date {
+      if plan.hours.is_in_night_of(date, second) {
+        calendar.is_in_granted_night(second) == calendar.granted.has(date)
+      }
+    }
+  }
+}
+
+proof fn refused_nights_come_last(calendar: Calendar, usage: YearUsage) {
+  require calendar.is_year_usage(usage)
+  claim refuses_only_when_used_up(usage)
+
+  prove every night in usage.nights {
+    night.is_granted
+      or allowance.is_used_up_before(calendar.granted, night.date, calendar.nights_per_year)
+  }
 }

@@ -149,6 +149,8 @@ pub spec fn Survey.follows(self, plan: Plan) -> Bool {
     }
 }
 
+pub spec fn Survey.own_calendar(self) -> Calendar { @calendar }
+
 pub spec fn Survey.readings_at(self, name: Str) -> [Reading] {
   if @sites.get(name) is some(entry) { entry.readings } else { [] }
 }
