@@ -38,6 +38,9 @@ pub fn assess(
   claim result.measures(series.readings)
   claim result.is_judged_by(limits, min_coverage)
 
+  // No period is more than fully measured, or above its limit for longer than it was measured.
+  claim 0 <= result.seconds_above <= result.measured_seconds <= period.span.end - period.span.start
+
   // A period that nobody measured never passes for a quiet one.
   claim if series.readings.all(reading => seconds_in(reading, period.span) == 0) {
     result.level is none and result.verdict is none
@@ -46,6 +49,10 @@ pub fn assess(
   limit = limits.during(period.kind)
   sounds = series.cut(period.span)
   proof parts_add_up(series.readings, period.span, limit)
+  proof fits_in_span(series.readings, period.span)
+  prove sounds.sum(sound => sound.seconds) <= period.span.end - period.span.start
+  prove sounds.sum(sound => if sound.level > limit { sound.seconds } else { 0 })
+    <= sounds.sum(sound => sound.seconds)
   measured_seconds = sounds.sum(sound => sound.seconds)
   seconds_above = sounds.sum(sound => if sound.level > limit { sound.seconds } else { 0 })
   level = decibels.energy_average(sounds)
@@ -92,4 +99,16 @@ proof fn parts_add_up(readings: [Reading], span: Span, limit: Level) {
     == readings.sum(reading => if reading.level > limit { seconds_in(reading, span) } else { 0 })
 
   if not readings.is_empty() { parts_add_up(readings[..readings.size - 1], span, limit) }
+}
+
+// Readings that don't overlap can't measure more of a span than has passed when the last one ends.
+proof fn fits_in_span(readings: [Reading], span: Span) {
+  require every later in 1..readings.size {
+    readings[later - 1].span.end <= readings[later].span.start
+  }
+
+  spec until = if readings.last() is some(last) { min(last.span.end, span.end) } else { span.start }
+  claim readings.sum(reading => seconds_in(reading, span)) <= max(0, until - span.start)
+
+  if not readings.is_empty() { fits_in_span(readings[..readings.size - 1], span) }
 }

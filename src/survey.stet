@@ -45,6 +45,8 @@ pub type Survey { calendar: Calendar, min_coverage: Coverage, sites: Map<Text, S
 type Site { zone: Text, limits: Limits, readings: List<Reading> = [] }
 
 pub fn Survey.new(plan: Plan) -> Survey fails Problem {
+  claim terminates
+  claim never panics
   claim succeeds == plan.fits_together()
   claim if succeeds { result.follows(plan) }
   claim if succeeds {
@@ -74,6 +76,7 @@ pub fn Survey.new(plan: Plan) -> Survey fails Problem {
 
 // Readings may be added in any order, so it's `report` that refuses any that overlap.
 pub fn Survey.add(edit self, site_name: Str, reading: Reading) fails Problem {
+  claim never panics
   claim succeeds == (old @sites).has(site_name)
   claim if fails { identical(self, old self) }
 
@@ -94,6 +97,10 @@ pub fn Survey.add(edit self, site_name: Str, reading: Reading) fails Problem {
 
 // Reports on every site, in the plan's order.
 pub fn Survey.report(self) -> Report fails Problem {
+  // Only the floating-point average isn't proved to stay in range.
+  claim terminates
+  claim never panics except [decibels.energy_average]
+
   // It's refused just if a second was measured twice at one site, and the failure says where.
   claim if succeeds {
     every _, entry in @sites {
