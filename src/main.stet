@@ -5,7 +5,7 @@ import cli
 import io
 import system
 import ./plan_file
-import ./readings_file
+import ./readings_file { Entry }
 import ./report_text
 import ./survey { Survey }
 
@@ -35,9 +35,16 @@ fn add_readings(edit survey: Survey, file: cli.File) {
   text = read_text(file)
   entries = readings_file.parse(text) catch e { fail Failure.invalid_input("{file}: {e}") }
   for entry in entries {
-    survey.add(entry.site, entry.reading) catch e {
+    add_entry(edit survey, entry) catch e {
       fail Failure.invalid_input("{file}: line {entry.line}: {e}")
     }
+  }
+}
+
+fn add_entry(edit survey: Survey, entry: Entry) {
+  match entry.reading {
+    some(reading) => survey.add(entry.site, reading)
+    none => survey.check_site(entry.site)
   }
 }
 

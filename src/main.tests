@@ -40,6 +40,7 @@ test "the readings may be spread over files, in any order" with scenarios {
 test "a mistake in the readings is reported with its place, and nothing is judged" with scenarios {
   (row, message) = each(
     ("Juhu,2026-09-25 22:00,60,50", `more.csv: line 2: the site "Juhu" isn't in the plan`),
+    ("Juhu,2026-09-25 22:00,60,", `more.csv: line 2: the site "Juhu" isn't in the plan`),
     ("KEM Hospital,2026-09-27 22:00,-60,50", "more.csv: line 2: seconds must be 1 or more"),
     (
       "KEM Hospital,2026-09-25 23:00,60,50",

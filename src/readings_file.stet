@@ -4,7 +4,8 @@ import ./decibels
 import ./local_time { Span, StatedTime }
 import ./series { Reading }
 
-pub data Entry { line: Int, site: Text, reading: Reading }
+// A row with an empty level is a gap, and has no reading.
+pub data Entry { line: Int, site: Text, reading: Reading? }
 
 pub table Fault | message: Str {
   bad_header    | "the first row must name the columns site, start, seconds and level"
@@ -22,7 +23,7 @@ pub InvalidRow is Shown {
 
 data Row is csv.Csv { site: Text, start: Text, seconds: Int, level: Text? }
 
-// Returns the readings in the file's order. A row with an empty level is a gap, and gives none.
+// Returns the rows in the file's order.
 pub fn parse(text: Str) -> List<Entry> {
   var rows = csv.named_reader(text, ','), entries = List<Entry>()
   rows.rename_columns(name => name.trim().lower_ascii())
@@ -35,10 +36,8 @@ pub fn parse(text: Str) -> List<Entry> {
     if rows.row.all(cell => cell.is_blank()) { continue }
 
     row = rows.decode<Row>(csv.RecordOptions { trim_cells: true })
-    measured = row.reading() catch fault { fail InvalidRow { line: rows.line, fault } }
-    if measured is some(reading) {
-      entries.push(Entry { line: rows.line, site: row.site, reading })
-    }
+    reading = row.reading() catch fault { fail InvalidRow { line: rows.line, fault } }
+    entries.push(Entry { line: rows.line, site: row.site, reading })
   }
 
   entries

@@ -9,7 +9,8 @@ test "columns are found by name, as a spreadsheet may save them" {
 }
 
 test "a row with an empty level is a gap" {
-  expect parse("{header}Park,2026-09-25 22:00,60,{each("", " ")}\n").is_empty()
+  expect parse("{header}Park,2026-09-25 22:00,60,{each("", " ")}\n")
+    == [Entry { line: 2, site: "Park", reading: none }]
 }
 
 test "a bad row is refused, with its line" {

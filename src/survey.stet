@@ -95,6 +95,13 @@ pub fn Survey.add(edit self, site_name: Str, reading: Reading) fails Problem {
   found.readings.push(reading)
 }
 
+// Refuses a name that `add` would refuse. It's for a gap, which names a site but adds nothing.
+pub fn Survey.check_site(self, site_name: Str) fails Problem {
+  claim succeeds == @sites.has(site_name)
+
+  if not @sites.has(site_name) { fail :unknown_site(site_name) }
+}
+
 // Reports on every site, in the plan's order.
 pub fn Survey.report(self) -> Report fails Problem {
   // Only the floating-point average isn't proved to stay in range.
