@@ -43,7 +43,10 @@ pub fn date_of(at: Time) -> Date { Date.from_day_number(at.floor_div(seconds_per
 pub fn parse_clock(text: Str) -> ClockTime? {
   if text == "24:00" or text == "24:00:00" { return seconds_per_day }
   clock = try time.TimeOfDay.parse(text)
-  if clock.ms != 0 { return none }
+
+  // This looks at the text, since `clock` has lost any digits past the third.
+  (_, fraction) = text.cut('.')
+  if fraction is some(digits) and digits.bytes.any(digit => digit != '0') { return none }
   clock.ms_since_midnight() / 1000
 }
 

@@ -3,6 +3,8 @@ test "a time is read in each of its spellings" {
   expect parse("1970-01-02T00:01:05") == 86_465
   expect parse("1969-12-31 23:59:59") == -1
   expect parse("1970-01-01 24:00") == 86_400
+  expect parse("1970-01-01 24:00:00") == 86_400
+  expect parse("1970-01-02T00:01:05.000000") == 86_465
 }
 
 test "a time that would have to be guessed at is refused" {
@@ -13,6 +15,8 @@ test "a time that would have to be guessed at is refused" {
       "2026-02-29 10:00",
       "2026-09-25 24:01",
       "2026-09-25 22:00:00.500",
+      "2026-09-25 22:00:00.0004",
+      "2026-09-25 22:00:00,500",
       "2026-09-25T22:00:00Z",
       "2026-09-25T22:00:00+05:30",
       "25/09/2026 22:00",
