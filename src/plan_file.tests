@@ -69,8 +69,41 @@ test "a limit has to be a level" {
 }
 
 test "an extension's hours have to be times, in order" {
-  expect refusal(sample.replace("24:00", "00:00"))
+  expect refusal(sample.replace("24:00", each("00:00", "22:00")))
     == `the extension "Visarjan" must end after it starts`
   expect refusal(sample.replace("2026-09-25 24:00", "24:00"))
     == `"24:00" isn't a local time such as 2026-09-25 22:00`
+}
+
+test "a plan may leave out its extensions, but not its allowance" {
+  expect parse(`{"extensions_per_year": 0, "zones": {}, "sites": {}}`).extensions.is_empty()
+  expect refusal(`{"zones": {}, "sites": {}}`) == `"extensions_per_year": is needed`
+}
+
+fn clock_text(clock: ClockTime) -> Text {
+  [clock / 3600, clock / 60 % 60, clock % 60].map(part => part.zero_pad(2)).join(":")
+}
+
+// Writes JSON by hand, so that the names of the fields are checked too.
+fn written(plan: Plan) -> Text {
+  zones = plan.zones.map((name, limits) => """
+    {json.encode(name)}: \{"day": {limits.day}, "night": {limits.night}, "extension": {limits.extension}}
+    """)
+  extensions = plan.extensions.map(one => """
+    \{"name": {json.encode(one.name)}, "zones": {json.encode(one.zones)},
+      "from": "{local_time.format(one.span.start)}", "until": "{local_time.format(one.span.end)}"}
+    """)
+  """
+    \{"day_starts": "{clock_text(plan.hours.day_starts)}",
+      "night_starts": "{clock_text(plan.hours.night_starts)}",
+      "min_coverage_percent": {plan.min_coverage}, "extensions_per_year": {plan.extensions_per_year},
+      "sites": {json.encode(plan.sites)},
+      "zones": \{{zones.join(", ")}}, "extensions": [{extensions.join(", ")}]}
+    """
+}
+
+test "any plan that is written reads back the same, with its sites in order" (plan: Plan) {
+  read = parse(written(plan))
+  expect read == plan
+  expect read.sites.keys() == plan.sites.keys()
 }

@@ -1,4 +1,6 @@
+import ./decibels { Level }
 import ./helpers { span_of }
+import ./local_time { StatedSpan }
 
 const header = "site,start,seconds,level\n"
 
@@ -16,7 +18,10 @@ test "a row with an empty level is a gap" {
 test "a bad row is refused, with its line" {
   (row, fault) = each(
     ("Park,22:00,60,50", Fault.bad_start),
+    ("Park,,60,50", Fault.bad_start),
+    ("Park,22:00,60,", Fault.bad_start),
     ("Park,2026-09-25 22:00,0,50", Fault.bad_seconds),
+    ("Park,2026-09-25 22:00,0,", Fault.bad_seconds),
     ("Park,9998-12-31 23:59,61,50", Fault.too_long),
     ("Park,2026-09-25 22:00,9223372036854775807,50", Fault.too_long),
     ("Park,2026-09-25 22:00,60,0", Fault.bad_level),
@@ -39,4 +44,31 @@ test "a file without the columns is refused, even if it has no other rows" {
 
 test "a row that was cut short isn't taken for a gap" {
   expect parse("{header}Park,2026-09-25 22:00,60") fails csv.ParseError { line: 2, .. }
+}
+
+table Site | cell: Str       | spelled: Str {
+  park     | "Park"          | "Park"
+  quoted   | `"Dadar, West"` | "Dadar, West"
+  spaced   | " park  lane "  | "park  lane"
+  unnamed  | ""              | ""
+}
+
+type Copies = Int where 1 <= it <= 2
+data Written { site: Site, span: StatedSpan, level: Level?, copies: Copies, follows_blank: Bool }
+
+// A row that was dropped would pass for a gap, and a repeated one is for the survey to refuse.
+test "every row is read back, with its own line" (rows: List<Written>) {
+  var lines: List<Text> = ["site,start,seconds,level,notes"], expected = List<Entry>()
+  for row in rows {
+    if row.follows_blank { lines.push(",,,,") }
+    level_cell = if row.level is some(level) { "{level}" } else { "" }
+    reading = row.level.map(level => Reading { span: row.span, level })
+    for _ in 0..row.copies {
+      seconds = row.span.end - row.span.start
+      lines.push("{row.site.cell},{local_time.format(row.span.start)},{seconds},{level_cell},")
+      expected.push(Entry { line: lines.size, site: row.site.spelled, reading })
+    }
+  }
+
+  expect parse(lines.join("\n")) == expected
 }
