@@ -111,3 +111,33 @@ test "a mistyped year shows as one long gap" with scenarios {
     expect ran.stdout.lines().size == example_report.utf8_lossy().lines().size + 2
   })
 }
+
+test "a New Year's Eve uses one extension, and the next night uses the next year's" with scenarios {
+  plan = """
+    \{"extensions_per_year": 1, "sites": \{"Park": "homes"},
+      "zones": \{"homes": \{"day": 55, "night": 45, "extension": 70}},
+      "extensions": [
+        \{"name": "Fair", "zones": ["homes"], "from": "2027-01-01 22:00", "until": "2027-01-01 23:00"},
+        \{"name": "Party", "zones": ["homes"], "from": "2027-01-01 00:00", "until": "2027-01-01 01:00"},
+        \{"name": "Eve", "zones": ["homes"], "from": "2026-12-31 06:00", "until": "2026-12-31 24:00"}]}
+    """
+  with_tool(() => {
+    write_file("plan.json", plan)
+    write_file("readings.csv", header + "Park,2026-12-31 22:00,28800,60")
+    expect run_command("plan.json readings.csv") == CommandResult {
+      stdout: """
+        Park (homes): 60.0 dB in 480.00 measured minutes, 300.00 of them above the limit
+        Period     From              Until             Measured  Level  Limit  Minutes above  Verdict
+        extension  2026-12-31 22:00  2027-01-01 01:00      100%   60.0   70.0           0.00  within
+        night      2027-01-01 01:00  2027-01-01 06:00      100%   60.0   45.0         300.00  OVER
+
+        Extensions in 2026: 1 of 1 used
+        Night of 2026-12-31  granted  Party, Eve
+
+        Extensions in 2027: 1 of 1 used
+        Night of 2027-01-01  granted  Fair
+
+        """,
+    }
+  })
+}

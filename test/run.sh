@@ -42,5 +42,11 @@ expect_text err 'two readings at "Park" both cover 2026-09-25 22:00'
 expect_exit 2 "$PROGRAM" plan.json missing
 expect_text err 'no such file or folder'
 
+# A report that couldn't be written mustn't pass for a finished one.
+if [ -w /dev/full ]; then
+  expect_exit 3 sh -c '"$PROGRAM" plan.json readings.csv > /dev/full'
+  expect_text err 'the output is incomplete'
+fi
+
 expect_exit 0 "$PROGRAM" --help
 expect_text out usage
