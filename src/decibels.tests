@@ -32,6 +32,27 @@ test "cutting a sound in two doesn't change the average" (
   expect energy_average(others + halves) == energy_average(others + [sound])
 }
 
+// The energy of a level that's given in hundredths of a decibel, by another route than the code's.
+fn energy_of(hundredths: Int) -> F64 { (F64(hundredths) * 10.0.ln() / 1000.0).exp() }
+
+// This puts the answer back into the definition of Leq, over the whole range of levels and lengths.
+test "the average carries the energy that was measured, to the nearest tenth" (
+  first: Sound,
+  others: List<Sound>,
+) {
+  sounds = [first] + others
+  level = energy_average(sounds) else panic("some sound has a level")
+  var measured = 0.0, seconds = 0.0
+  for sound in sounds {
+    measured += energy_of(sound.level.units * 10) * F64(sound.seconds)
+    seconds += F64(sound.seconds)
+  }
+
+  rounding = 1e-9
+  expect energy_of(level.units * 10 - 5) * seconds <= measured * (1.0 + rounding)
+  expect energy_of(level.units * 10 + 5) * seconds >= measured * (1.0 - rounding)
+}
+
 test "a level is read to the nearest tenth" {
   expect parse("55") == 55.0
   expect parse("55.04999") == 55.0
