@@ -130,7 +130,6 @@ pub fn Calendar.usage(self) -> List<YearUsage> {
     in_year == nights.filter(night => night.date.year == year)
   }
 
-  prove every _, in_year in by_year { not in_year.is_empty() }
   prove every _, in_year in by_year { are_in_order(in_year) }
   prove every year, in_year in by_year {
     every night in in_year { night.date.year == year and @is_late_night(night) }
@@ -149,7 +148,6 @@ pub fn Calendar.usage(self) -> List<YearUsage> {
     nights: in_year,
   })
 
-  prove every usage in years { @is_year_usage(usage) }
   prove every night in nights { years.any(usage => usage.nights.has(night)) }
   years
 }
@@ -252,14 +250,6 @@ proof fn granted_are_listed(calendar: Calendar, nights: [LateNight], year: Int) 
   }
 
   claim nights.count(night => night.is_granted) == calendar.granted.count(date => date.year == year)
-
-  prove every night in nights {
-    calendar.granted.sum(date => Int(date == night.date)) == Int(night.is_granted)
-  }
-
-  prove every date in calendar.granted {
-    nights.sum(night => Int(date == night.date)) == Int(date.year == year)
-  }
 
   sum_by_rows_or_columns(
     nights,

@@ -175,18 +175,6 @@ proof fn kinds_follow_the_plan(
   require every date: Date { is_granted(report, date) == calendar.granted.has(date) }
   require calendar.is_period(zone, period)
   claim has_right_kind(plan, report, zone, period)
-
-  prove every second in period.span.start..period.span.end {
-    calendar.kind_at(zone, second) == period.kind
-  }
-
-  prove every second in period.span.start..period.span.end {
-    every date: Date {
-      if plan.hours.is_in_night_of(date, second) {
-        calendar.is_in_granted_night(second) == calendar.granted.has(date)
-      }
-    }
-  }
 }
 
 proof fn refused_nights_come_last(calendar: Calendar, usage: YearUsage) {

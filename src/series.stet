@@ -50,7 +50,6 @@ pub fn Series.new(take readings: List<Reading>) -> Series {
 
   prove every second: Int { times_measured(old readings, second) <= 1 } by {
     measured_once(readings, second)
-    prove times_measured(old readings, second) == times_measured(readings, second)
   }
 
   Series { readings }

@@ -134,7 +134,6 @@ pub fn Survey.report(self) -> Report fails Problem {
 
     series = Series(entry.readings) catch overlap { fail :measured_twice(name, overlap.at) }
     findings = site.assess(series, @calendar.timetable(entry.zone), entry.limits, @min_coverage)
-    prove every row in findings.periods { @calendar.is_period(entry.zone, row.period) }
     prove @is_site_report(SiteReport { name, zone: entry.zone, findings })
     sites.push(SiteReport { name, zone: entry.zone, findings })
   }

@@ -39,13 +39,6 @@ pub fn Timetable.periods_over(self, span: StatedSpan) -> List<Period> {
     invariant periods.is_empty() and at == span.start or @kind_at(at - 1) != @kind_at(at)
     invariant every period in periods { @is_period(period) and period.span.end <= at }
     invariant periods.is_empty() or periods[periods.size - 1].span.end == at
-    invariant every index in 1..periods.size {
-      periods[index - 1].span.end == periods[index].span.start
-    }
-
-    invariant every period in periods {
-      period.span.start < span.end and span.start < period.span.end
-    }
 
     next = @period_at(at)
     periods.push(next)
