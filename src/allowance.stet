@@ -25,7 +25,12 @@ pub fn grant(declared: [Date], per_year: Size) -> List<Date> {
   granted
 }
 
-pub fn used_in(granted: [Date], year: Int) -> Int { granted.count(night => night.year == year) }
+pub fn used_in(granted: [Date], year: Int) -> Int {
+  // Each night uses one extension, of its own calendar year.
+  claim result == granted.sum(night => if night.year == year { 1 } else { 0 })
+
+  granted.count(night => night.year == year)
+}
 
 pub spec fn is_used_up_before(granted: [Date], night: Date, per_year: Int) -> Bool {
   used_in(granted, night.year) == per_year

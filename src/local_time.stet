@@ -24,7 +24,12 @@ pub type StatedSpan = Span where earliest_stated <= it.start and it.end <= lates
 
 pub fn Span.seconds(self) -> Int { @end - @start }
 
-pub fn Span.has(self, second: Int) -> Bool { @start <= second < @end }
+pub fn Span.has(self, second: Int) -> Bool {
+  // A boundary's own second belongs to the span that starts there.
+  claim result == any own in @start..@end { own == second }
+
+  @start <= second < @end
+}
 
 // Returns the seconds that are in both spans, or none if there aren't any.
 pub fn Span.overlap(self, other: Span) -> Span? {
