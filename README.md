@@ -48,23 +48,41 @@ to start reading. `plan_file`, `readings_file` and `report_text` handle the comm
 
 ## What's proved, and what's tested
 
-Proved for every input, of the calls that return:
+**Proved** for every plan and every list of readings, from making a `Survey` to the `Report` that it
+returns. [src/proved.stet](src/proved.stet) states the main rules in terms of just those.
+- A plan is refused just if it names a zone with no limits, or has an extension with no zones or
+  without exactly one night. Readings are refused just for an unknown site, or a second that's
+  measured twice at one site.
+- Every site is reported, in the plan's order, from its own readings and no others.
 - Every measured second at a site falls in exactly one period, and the periods' measured time adds up
-  to that of the readings.
+  to that of the readings. The periods run from the first reading to the last, with none left out.
+- A date's day runs from `day_starts` to `night_starts`, and its night runs on from there, through
+  midnight, until the next day starts.
 - A second is in an extension just if it's in a granted night, and one declaration names both that
-  second and the zone. A period never mixes day, night and extension time.
-- A night is granted at most once, and no year gets more than its allowance. A declared night is
-  refused only if earlier ones used up its year.
-- A period's level and its time above the limit come from its measured seconds alone. With none, it
-  has no level and no verdict.
-- A poorly covered period gets no verdict. Any other is over just if its level is above its limit.
+  second and the site's zone. A period is one whole stretch of day, night or extension time.
+- Each declared night is listed once, with its names, under the year in which it began. If it's
+  granted it uses one extension, even if it crosses midnight. No year gets more than its allowance,
+  and a night is refused only if earlier ones used that up.
+- A period's time above the limit is that of its measured seconds alone. Its level, and a site's
+  overall level, is the result of averaging just those seconds. With none, there's no level.
+- A poorly covered period gets no verdict. Any other is over just if its level is above its own
+  zone's limit for that kind of period.
+- A survey's calls end, and can't panic outside the average, given enough memory.
 
-Only tested, by examples, a slow model of whole surveys and a run of 1.8 million readings:
-- The arithmetic of the energy average, and that it lies between the quietest and loudest readings.
-- The definitions that the proofs share with the code: which hours are daytime, which date a night
-  has after midnight, and which of a zone's limits goes with each kind of period.
-- That a survey hands each site its own readings, zone and settings, and that it refuses only
-  readings that overlap and plans that have a mistake.
-- A site's overall level, the list of late nights, reading the files and writing the report.
+**The proofs stop** at the average, and at the files. They show which seconds and levels go into each
+average, but not that its floating-point arithmetic is right. They start from a `Plan` and its
+`Reading`s and end at a `Report`, so they say nothing of the command's text.
 
-Overflow and the ranges of values that a caller builds are checked at run time.
+**Only tested:**
+- The energy average and its rounding, and that it lies between the quietest and loudest readings.
+  It's compared with the definition of Leq, a slow model of whole surveys, and a run of 1.8 million
+  readings.
+- Reading the plan and the readings. That includes times, levels and the plan's defaults, such as an
+  extension's limit being the day limit.
+- That the command passes every row to the survey, the report's text and its totals for a site, and
+  the exit codes.
+- That the years are listed in order, that a night's names aren't repeated, and which mistake the
+  message for a refused plan names.
+
+**Checked at run time:** that an average is a level, overflow in a site's totals and in the report's
+text, and the ranges of values that a caller builds, such as a span that has to end after it starts.
