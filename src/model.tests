@@ -1,6 +1,5 @@
 // Compares whole surveys with a slow model that's written from the spec. The model labels every
 // 20-minute slot of a few days around a New Year, and calls none of the library's code.
-import arrays
 import ./assessment { Assessment, Coverage, Limits }
 import ./calendar { Extension, LateNight, YearUsage }
 import ./decibels { Decibels, Level }
@@ -248,11 +247,16 @@ test "a busy survey agrees with the model, wherever its nights begin and end" {
       Declared { name: :visarjan, night: 1, zones: [:homes], slot: 12, before: none, after: none },
       Declared { name: :diwali, night: 2, zones: everywhere, slot: 0, before: 40, after: 40 },
     ],
-    measured: arrays.map([3, 5, 7, 11], step => List.filled_by(90, index => Measured {
-      gap: if index % step == 0 { 2 } else { none },
-      length: step,
-      level: 40 + index * step % 41,
-      turn: u8.wrap(index * 101),
-    })),
+    measured: [regular_readings(3), regular_readings(5), regular_readings(7), regular_readings(11)],
+  })
+}
+
+// Readings of one length, with a short gap now and then.
+fn regular_readings(length: Slots) -> List<Measured> {
+  List.filled_by(90, index => Measured {
+    gap: if index % length == 0 { 2 } else { none },
+    length,
+    level: 40 + index * length % 41,
+    turn: u8.wrap(index * 101),
   })
 }
