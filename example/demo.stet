@@ -1,15 +1,10 @@
 // Uses the library without the command: judges one night of readings at one site.
-import /src/assessment { Limits }
-import /src/calendar { Extension }
-import /src/hours { Hours }
-import /src/local_time { Span }
-import /src/series { Reading }
-import /src/survey { Plan, Survey }
+import noise_limits { Extension, Hours, Limits, Plan, Reading, Span, Survey }
 
 const hour = 3600
 
 fn main() {
-  dusk = local_time.parse("2026-09-25 22:00") else panic("that's a time")
+  dusk = noise_limits.parse_time("2026-09-25 22:00") else panic("that's a time")
   until_midnight = Span { start: dusk, end: dusk + 2 * hour }
   var survey = Survey(Plan {
     hours: Hours { day_starts: 6 * hour, night_starts: 22 * hour },

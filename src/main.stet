@@ -3,11 +3,8 @@
 // The command that drives the library. It's the only module that reads files or prints.
 import cli
 import io
+import noise_limits { Entry, Survey }
 import system
-import ./plan_file
-import ./readings_file { Entry }
-import ./report_text
-import ./survey { Survey }
 
 // Judges sound readings against each zone's day, night and festival limits.
 data Options {
@@ -28,12 +25,12 @@ fn read_text(file: cli.File) -> Text {
 
 fn start_survey(file: cli.File) -> Survey {
   text = read_text(file)
-  Survey(plan_file.parse(text)) catch e { fail Failure.invalid_input("{file}: {e}") }
+  Survey(noise_limits.parse_plan(text)) catch e { fail Failure.invalid_input("{file}: {e}") }
 }
 
 fn add_readings(edit survey: Survey, file: cli.File) {
   text = read_text(file)
-  entries = readings_file.parse(text) catch e { fail Failure.invalid_input("{file}: {e}") }
+  entries = noise_limits.parse_readings(text) catch e { fail Failure.invalid_input("{file}: {e}") }
   for entry in entries {
     add_entry(edit survey, entry) catch e {
       fail Failure.invalid_input("{file}: line {entry.line}: {e}")
@@ -52,7 +49,7 @@ fn run(options: Options) {
   var survey = start_survey(options.plan)
   for file in options.readings { add_readings(edit survey, file) }
   report = survey.report() catch e { fail Failure.invalid_input("{e}") }
-  io.with_stdout(printer => printer(report_text.write(report))) catch e {
+  io.with_stdout(printer => printer(noise_limits.format_report(report))) catch e {
     fail Failure.write_failed("the output is incomplete: {e.text()}")
   }
 }
