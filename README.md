@@ -6,7 +6,7 @@ its zone's limit, and counts the year's late nights.
 
 ## The command
 
-    stet build -o tmp/noise
+    stet build src/noise/main.stet -o tmp/noise
     tmp/noise example/plan.json example/readings.csv
 
 That prints [example/report.txt](example/report.txt), from made-up readings. Here is part of it:
@@ -42,9 +42,12 @@ clock, with no offset: `2026-09-25 22:00`, `2026-09-25T22:00:30` or `2026-09-25 
 
 ## The library
 
+In your own project, run `stet add THIS_FOLDER festival/noise_limits`, and write
+`import festival/noise_limits`. [noise_limits.stet](noise_limits.stet) lists all that you can use.
+
 Make a `Survey` from a `Plan`, `add` the readings, and ask for its `report()`, which is plain data.
 [example/demo.stet](example/demo.stet) does that, and [src/survey.stet](src/survey.stet) is the place
-to start reading. `plan_file`, `readings_file` and `report_text` handle the command's formats.
+to start reading. `parse_plan`, `parse_readings` and `format_report` handle the command's formats.
 
 ## What's proved, and what's tested
 

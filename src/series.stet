@@ -5,7 +5,7 @@ import ./local_time { Span, StatedSpan, Time }
 // A meter's level over a span. It's taken to be steady, so each part of it has the same level.
 pub data Reading { span: StatedSpan, level: Level }
 
-pub fn Reading.part_in(self, span: Span) -> Sound? {
+internal fn Reading.part_in(self, span: Span) -> Sound? {
   // The part has the reading's level, for just the seconds that are in the span.
   claim (result is none) == (seconds_in(self, span) == 0)
   claim if result is some(sound) {

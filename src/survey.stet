@@ -1,4 +1,4 @@
-// The library's entry point. Make a Survey from a Plan, add the readings, and ask for its Report.
+// The heart of the library. Make a Survey from a Plan, add the readings, and ask for its Report.
 import ./assessment { Coverage, Limits }
 import ./calendar { Calendar, Extension, YearUsage }
 import ./hours { Hours }
@@ -151,7 +151,7 @@ pub spec fn Plan.fits_together(self) -> Bool {
 }
 
 // The survey has the plan's settings and all of its sites, each with the limits of its own zone.
-pub spec fn Survey.follows(self, plan: Plan) -> Bool {
+internal spec fn Survey.follows(self, plan: Plan) -> Bool {
   @calendar.hours == plan.hours
     and @calendar.nights_per_year == plan.extensions_per_year
     and @calendar.extensions == plan.extensions
@@ -162,15 +162,15 @@ pub spec fn Survey.follows(self, plan: Plan) -> Bool {
     }
 }
 
-pub spec fn Survey.own_calendar(self) -> Calendar { @calendar }
+internal spec fn Survey.own_calendar(self) -> Calendar { @calendar }
 
-pub spec fn Survey.readings_at(self, name: Str) -> [Reading] {
+internal spec fn Survey.readings_at(self, name: Str) -> [Reading] {
   if @sites.get(name) is some(entry) { entry.readings } else { [] }
 }
 
 // The findings come from the site's own readings, and are judged by its own zone's hours and
 // limits.
-pub spec fn Survey.is_site_report(self, report: SiteReport) -> Bool {
+internal spec fn Survey.is_site_report(self, report: SiteReport) -> Bool {
   entry = @sites.get(report.name) else return false
   readings = in_order(entry.readings)
   report.zone == entry.zone

@@ -7,6 +7,7 @@ import os
 import random
 import re
 import subprocess
+import tempfile
 from datetime import datetime, timedelta
 
 FIRST_DAY = datetime(2026, 9, 14)
@@ -63,12 +64,15 @@ for zone in ZONES:
                              f"{average:.1f}", f"{limit:.1f}", f"{minutes_above:.2f}", verdict])
 
 rng.shuffle(readings)
-with open("plan.json", "w") as file:
-    json.dump(plan, file)
-with open("readings.csv", "w") as file:
-    file.writelines(["site,start,seconds,level\n"] + readings)
+with tempfile.TemporaryDirectory() as scratch:
+    with open(f"{scratch}/plan.json", "w") as file:
+        json.dump(plan, file)
+    with open(f"{scratch}/readings.csv", "w") as file:
+        file.writelines(["site,start,seconds,level\n"] + readings)
 
-report = subprocess.check_output([os.environ["PROGRAM"], "plan.json", "readings.csv"], text=True)
+    command = [os.environ["PROGRAM"], "plan.json", "readings.csv"]
+    report = subprocess.check_output(command, cwd=scratch, text=True)
+
 rows = [re.split("  +", line) for line in report.splitlines() if "%" in line]
 assert len(rows) == len(expected), f"expected {len(expected)} rows, but got {len(rows)}"
 for row, wanted in zip(rows, expected):

@@ -1,9 +1,9 @@
 // These tests run the real main on a simulated machine.
 import server/scenarios { CommandResult, run_command, start_command, write_file }
 
-const example_plan: [u8] = embed "../example/plan.json"
-const example_readings: [u8] = embed "../example/readings.csv"
-const example_report: [u8] = embed "../example/report.txt"
+const example_plan: [u8] = embed "../../example/plan.json"
+const example_readings: [u8] = embed "../../example/readings.csv"
+const example_report: [u8] = embed "../../example/report.txt"
 
 const header = "site,start,seconds,level\n"
 
