@@ -141,3 +141,13 @@ test "a New Year's Eve uses one extension, and the next night uses the next year
     }
   })
 }
+
+test "a site whose name ends in a space is refused in the plan" with scenarios {
+  name = each("Juhu ", "KEM Hospital ")
+  with_tool(() => {
+    write_file("plan.json", example_plan.replace(`"Lalbaug Market"`, "\"{name}\""))
+    write_file("readings.csv", header + "{name},2026-09-25 22:00,28800,50")
+    expect run_command("plan.json readings.csv")
+      == refused(1, "plan.json: the site \"{name}\" can't have a space at either end of its name")
+  })
+}
