@@ -34,6 +34,7 @@
 - An extension must have hours in exactly one night. Any daytime hours that it names stay daytime.
 - A zone's extensions that overlap or touch make one period.
 - A site's periods run from its first reading to its last. A run of unmeasured ones is printed as one row.
-- Names of sites and zones must match the plan's exactly, even in a row that's a gap.
+- Names of sites and zones must match the plan's exactly, even in a row that's a gap. Spaces around a
+  CSV cell are ignored, so a plan file is refused if a site's name begins or ends with one.
 - A row that's a gap may cover the same seconds as a reading, which still counts.
 - Times are whole seconds in the years 1 to 9998, on a clock that has no summer time.

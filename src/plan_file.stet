@@ -30,6 +30,7 @@ data ExtensionEntry { name: Text, zones: List<Text>, from: Text, until: Text }
 pub fn parse(text: Str) -> Plan fails InvalidPlan {
   // It's read strictly, so that a misspelled setting doesn't quietly take its default.
   entry = json.decode_strict<PlanEntry>(text) catch e { fail InvalidPlan { message: "{e}" } }
+  for name, _ in entry.sites { check_site_name(name) }
   Plan {
     hours: entry.hours(),
     zones: Map.of_pairs(entry.zones.map((name, zone) => (name, zone.limits()))),
@@ -37,6 +38,13 @@ pub fn parse(text: Str) -> Plan fails InvalidPlan {
     extensions: entry.extensions.map(declared => declared.extension()),
     extensions_per_year: entry.extensions_per_year,
     min_coverage: entry.min_coverage_percent,
+  }
+}
+
+// The readings' cells are trimmed, so a row for such a site would miss it, or go to another.
+fn check_site_name(name: Str) {
+  if name != name.trim() {
+    fail InvalidPlan { message: "the site \"{name}\" can't have a space at either end of its name" }
   }
 }
 

@@ -102,7 +102,16 @@ fn written(plan: Plan) -> Text {
     """
 }
 
-test "any plan that is written reads back the same, with its sites in order" (plan: Plan) {
+test "any plan that is written reads back the same, with its sites in order" (drawn: Plan) {
+  plan = Plan {
+    ..drawn,
+    sites: Map.of_pairs(drawn.sites.map((name, zone) => (Text(name.trim()), zone))),
+  }
+
+  if plan != drawn {
+    expect refusal(written(drawn)).ends_with("at either end of its name")
+  }
+
   read = parse(written(plan))
   expect read == plan
   expect read.sites.keys() == plan.sites.keys()
