@@ -76,6 +76,7 @@ pub fn Survey.new(plan: Plan) -> Survey fails Problem {
 
 // Readings may be added in any order, so it's `report` that refuses any that overlap.
 pub fn Survey.add(edit self, site_name: Str, reading: Reading) fails Problem {
+  claim terminates
   claim never panics
   claim succeeds == (old @sites).has(site_name)
   claim if fails { identical(self, old self) }
@@ -97,6 +98,8 @@ pub fn Survey.add(edit self, site_name: Str, reading: Reading) fails Problem {
 
 // Refuses a name that `add` would refuse. It's for a gap, which names a site but adds nothing.
 pub fn Survey.check_site(self, site_name: Str) fails Problem {
+  claim terminates
+  claim never panics
   claim succeeds == @sites.has(site_name)
 
   if not @sites.has(site_name) { fail :unknown_site(site_name) }
