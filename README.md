@@ -23,7 +23,8 @@ That prints [example/report.txt](example/report.txt), from made-up readings. Her
     Night of 2026-11-08  REFUSED, none left  Diwali
 
 It exits with 0 after a report, whatever the verdicts, with 1 for a mistake in the plan or the
-readings, with 2 for a wrong command line or an unreadable file, and with 3 if output was lost.
+readings, with 2 for a wrong command line or an unreadable file, and with 3 if output was lost, or 141
+if its reader closed the pipe. Files have to be UTF-8.
 
 **The plan** is JSON, as in [example/plan.json](example/plan.json).
 
@@ -82,6 +83,7 @@ average, but not that its floating-point arithmetic is right. They start from a 
   readings.
 - Reading the plan and the readings. That includes times, levels and the plan's defaults, such as an
   extension's limit being the day limit.
+- That another project can add the library, and that a row reaches the site that it names.
 - That the command passes every row to the survey, the report's text and its totals for a site, and
   the exit codes.
 - That the years are listed in order, that a night's names aren't repeated, and which mistake the
