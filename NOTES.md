@@ -1,29 +1,12 @@
 # Notes
 
 ## Open questions about the spec
-1. **Which limit holds during an extension?** The zone's day limit, unless the plan gives that zone
-   an extension limit of its own.
-2. **What if more late nights are declared than the year allows?** The earliest are granted. The
-   rest are listed as refused, and their hours are judged against the night limit.
-3. **Is the allowance for each zone?** No, there is one for the whole plan. A night uses one
-   extension, however many zones or declarations it has.
-4. **How little data is too little?** Less than 75% of the period, unless the plan sets another share.
-5. **Is the night on both sides of an extension one period?** No. Each unbroken stretch is averaged
-   and judged by itself.
-6. **Should a period before a site's first reading, or after its last, be marked?** It isn't listed,
+1. **Should a period before a site's first reading, or after its last, be marked?** It isn't listed,
    even if gap rows cover it. So if the meter failed for a whole extension and then worked, the report
    shows only the night. The alternative is to list any period with a gap row as "too little data".
-7. **Does a gap row cancel a reading of the same seconds?** No, the reading counts, since another
-   meter may have taken it. So an 8-hour reading with a 6-hour gap inside it is 100% measured. The
-   alternatives are to take those seconds out, or to refuse the rows.
-8. **Should readings be rounded before they're averaged?** They are, to 0.1 dB, which can tip a close
-   verdict. Equal times at 45.05 and 44.96 give 45.1, and are over a limit of 45. The alternative is
-   to round only the average, which gives 45.0.
-9. **Does an extension's limit hold in daytime hours that it names?** No, those keep the day limit.
-   The alternative is that an extension from 18:00 has its own limit from 18:00.
-10. **How long may a site's readings span?** There's no limit, and time and memory grow with the span.
-    A year mistyped as 9026 costs about 300 MB for each site that has one. The alternative is to
-    refuse a span of more than some years.
+2. **How long may a site's readings span?** There's no limit, and time and memory grow with the span.
+   A year mistyped as 9026 costs about 300 MB for each site that has one. The alternative is to
+   refuse a span of more than some years.
 
 ## Rules that must always hold
 1. Every second that I measured is counted in exactly one period.
@@ -37,16 +20,25 @@
 ## Other rules that a user would notice
 - A boundary's own second belongs to the period that starts there.
 - A reading is taken to be steady, so both parts of one that's cut have its level.
-- Readings and averages are rounded to 0.1 dB before they're judged. A level equal to the limit is within it.
+- Readings are rounded to 0.1 dB before they're averaged, and so is the average before it's judged.
+  Equal times at 45.05 and 44.96 give 45.1. A level equal to the limit is within it.
 - The verdict goes by the average. Minutes above go by each reading, so a period that's within can have some.
+- Too little data is less than 75% of the period, unless the plan sets another share.
 - A poorly covered period still shows the level and the minutes above of what was measured.
 - A level that rounds to 0 or less, or to above 200, is refused, as it's a meter's code for no reading.
 - Two readings that cover the same second at one site are refused, even if they're identical.
+- A gap row may overlap readings and other gaps. The reading counts, as another meter may have taken it.
 - Any mistake in the input stops the run, and no report is printed.
 - A night has the date, and so the year, of the evening on which it began.
+- An extension has the zone's day limit, unless the plan gives that zone an extension limit of its own.
+- Daytime hours that an extension names keep the day limit.
+- The whole plan has one allowance. A night uses one extension, however many zones or declarations it has.
+- If more late nights are declared than a year allows, the earliest are granted. The rest are listed as
+  refused, and their hours are judged against the night limit.
 - An extension is used when it's granted, whether or not anyone measured that night.
 - An extension must have hours in exactly one night.
 - A zone's extensions that overlap or touch make one period.
+- The night before an extension and the night after it are two periods, each averaged and judged by itself.
 - A site's periods run from its first reading to its last. A run of unmeasured ones is printed as one row.
 - Names of sites and zones must match the plan's exactly, even in a row that's a gap. Spaces around a
   CSV cell are ignored, so a plan file is refused if a site's name begins or ends with one.
