@@ -151,3 +151,44 @@ test "a site whose name ends in a space is refused in the plan" with scenarios {
       == refused(1, "plan.json: the site \"{name}\" can't have a space at either end of its name")
   })
 }
+
+fn with_notes(first: Str, last: Str) -> Text {
+  """
+    site,start,seconds,level,notes
+    KEM Hospital,2026-09-25 22:00,21600,38,{first}
+    KEM Hospital,2026-09-26 04:00,3600,95,
+    KEM Hospital,2026-09-26 05:00,3600,38,{last}
+
+    """
+}
+
+// Returns what's printed about one site for these readings.
+fn site_section(name: Str, readings: Str) -> Text {
+  write_file("readings.csv", readings)
+  ran = run_command("plan.json readings.csv")
+  expect ran.exit_code == 0 and ran.stderr.is_empty()
+  ran.stdout.split_text("\n\n").first_where(part => part.starts_with(name))
+    else panic("no such site")
+}
+
+test "stray quotes in the notes are refused, and hide no rows" with scenarios {
+  (first, last) = each((`"`, `"`), (`"dhol starts`, `speaker 12"`))
+  with_tool(() => {
+    write_file("readings.csv", with_notes(first, last))
+    expect run_command("plan.json readings.csv") == refused(
+      1,
+      "readings.csv: line 2: a cell can't have a line break, so look for a stray quote",
+    )
+  })
+}
+
+test "a quoted note on one line is accepted, with CRLF line ends" with scenarios {
+  readings = with_notes(`"dhol, 12"" speaker"`, "").replace("\n", "\r\n")
+  with_tool(() => {
+    expect site_section("KEM Hospital", readings) == """
+      KEM Hospital (silence): 86.0 dB in 480.00 measured minutes, 60.00 of them above the limit
+      Period  From              Until             Measured  Level  Limit  Minutes above  Verdict
+      night   2026-09-25 22:00  2026-09-26 06:00      100%   86.0   40.0          60.00  OVER
+      """
+  })
+}
