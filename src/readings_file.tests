@@ -72,3 +72,62 @@ test "every row is read back, with its own line" (rows: List<Written>) {
 
   expect parse(lines.join("\n")) == expected
 }
+
+table Key | typed: Str {
+  word    | "dhol"
+  space   | " "
+  quote   | `"`
+  comma   | ","
+}
+
+type Keys = List<Key> where it.size <= 2
+
+fn note_text(keys: Keys) -> Text { keys.map(key => key.typed).join("") }
+
+// The header and each row have a note on either side of their own cells.
+test "whatever is typed as a note, each line is read or the file is refused" (
+  notes: List<(Keys, Keys)>,
+) {
+  var text = ""
+  for index, (before, after) in notes {
+    cells = if index == 0 { header.trim() } else { "Park,2026-09-25 22:00,60,50" }
+    text += "{note_text(before)},{cells},{note_text(after)}\n"
+  }
+
+  entries = parse(text) catch _ { return }
+  expect entries.map(entry => entry.line) == List.filled_by(notes.size - 1, index => index + 2)
+}
+
+table Break | cell: Str {
+  lf        | "\"a\nb\""
+  crlf      | "\"a\r\nb\""
+  cr        | "\"a\rb\""
+  only_lf   | "\"\n\""
+  unclosed  | `"`
+  escaped   | `"12""`
+  then_text | "\"a\nb\"c"
+  then_cell | "\"a\nb\",c"
+}
+
+// Lines 1 and 4 are blank, line 2 is the header, and line 5 is a spreadsheet's blank row.
+test "a line break in any cell is refused, at the line where its row begins" {
+  row = `Park,2026-09-25 22:00,60,50,"dhol"`
+  var lines: List<Text> = ["", "site,start,seconds,level,notes", row, "", ",,,,", row, row]
+  line = each(2, 3, 5, 7)
+  var cells = lines[line - 1].split(',').map(cell => Text(cell))
+  cells[each(0..5)] = each(Break.all).cell
+  lines[line - 1] = cells.join(",")
+  _ = parse(lines.join(each("\n", "\r\n"))) catch e {
+    expect "{e}" == "line {line}: a cell can't have a line break, so look for a stray quote"
+    return
+  }
+
+  panic("the file was accepted")
+}
+
+test "a quote that doesn't start a cell is refused for what it is" {
+  expect parse("{header}Park 12\",2026-09-25 22:00,60,50\n") fails csv.ParseError {
+    line: 2,
+    kind: :bare_quote,
+  }
+}
