@@ -16,6 +16,7 @@
 5. A level is the average of the sound energy that was measured. A gap never counts as silence.
 6. A poorly covered period gets no verdict.
 7. Any other period is judged against its own zone's limit for those hours.
+8. Every row of my file is either read or refused. None is dropped silently, except a blank one.
 
 ## Other rules that a user would notice
 - A boundary's own second belongs to the period that starts there.
@@ -42,4 +43,6 @@
 - A site's periods run from its first reading to its last. A run of unmeasured ones is printed as one row.
 - Names of sites and zones must match the plan's exactly, even in a row that's a gap. Spaces around a
   CSV cell are ignored, so a plan file is refused if a site's name begins or ends with one.
+- A CR by itself counts as a line break, in a cell or in a site's name. A quote that's never closed is
+  refused as a line break is, and both come before any other mistake in the file.
 - Times are whole seconds in the years 1 to 9998, on a clock that has no summer time.

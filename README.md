@@ -41,6 +41,9 @@ if its reader closed the pipe. Files have to be UTF-8.
 at a `site` for some `seconds` from its `start`. An empty level is a gap. All times are on the local
 clock, with no offset: `2026-09-25 22:00`, `2026-09-25T22:00:30` or `2026-09-25 24:00`.
 
+Every row, the header too, has to be on one line. A file with a line break inside a cell is refused,
+as that can't be told from stray quotes that would hide rows. So is a plan with one in a site's name.
+
 ## The library
 
 In your own project, run `stet add THIS_FOLDER festival/noise_limits`, and write
@@ -82,7 +85,7 @@ average, but not that its floating-point arithmetic is right. They start from a 
   It's compared with the definition of Leq, a slow model of whole surveys, and a run of 1.8 million
   readings.
 - Reading the plan and the readings. That includes times, levels and the plan's defaults, such as an
-  extension's limit being the day limit.
+  extension's limit being the day limit, and that each row is either read or refused.
 - That another project can add the library, and that a row reaches the site that it names.
 - That the command passes every row to the survey, the report's text and its totals for a site, and
   the exit codes.

@@ -15,6 +15,7 @@ table Piece | spelled: Str {
   tab       | "\t"
   no_break  | "\u{a0}"
   newline   | "\n"
+  cr        | "\r"
   comma     | ","
   quote     | `"`
 }
@@ -28,7 +29,7 @@ test "a row that spells a site as an accepted plan does goes to that site" (draw
   plan = parse_plan(
     `{"extensions_per_year": 0, "zones": ` + zones + `, "sites": ` + sites + "}"
   ) catch _ {
-    expect names.any(name => name != name.trim())
+    expect names.any(name => name != name.trim() or name.has('\n') or name.has('\r'))
     return
   }
 

@@ -41,10 +41,15 @@ pub fn parse(text: Str) -> Plan fails InvalidPlan {
   }
 }
 
-// The readings' cells are trimmed, so a row for such a site would miss it, or go to another.
+// The readings' cells are trimmed and on one line, so a row for such a site would be refused, or go
+// to another.
 fn check_site_name(name: Str) {
   if name != name.trim() {
     fail InvalidPlan { message: "the site \"{name}\" can't have a space at either end of its name" }
+  }
+
+  if name.has('\n') or name.has('\r') {
+    fail InvalidPlan { message: "the site \"{name}\" can't have a line break in its name" }
   }
 }
 

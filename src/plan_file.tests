@@ -63,6 +63,12 @@ test "a site can't be listed in two zones" {
     == `"sites.*, line 4": appears twice`
 }
 
+test "a site's name can't have a line break" {
+  name = "Shivaji{each("\n", "\r\n", "\r")}Park"
+  expect refusal(sample.replace(`"Park"`, json.encode(name)))
+    == "the site \"{name}\" can't have a line break in its name"
+}
+
 test "a limit has to be a level" {
   expect refusal(sample.replace("72.5", "725"))
     == `"zones.*.extension, line 3": must be more than 0 and at most 200`
@@ -102,14 +108,17 @@ fn written(plan: Plan) -> Text {
     """
 }
 
+fn tidied(name: Str) -> Text { name.trim().replace("\n", " ").replace("\r", " ") }
+
 test "any plan that is written reads back the same, with its sites in order" (drawn: Plan) {
   plan = Plan {
     ..drawn,
-    sites: Map.of_pairs(drawn.sites.map((name, zone) => (Text(name.trim()), zone))),
+    sites: Map.of_pairs(drawn.sites.map((name, zone) => (tidied(name), zone))),
   }
 
-  if plan != drawn {
-    expect refusal(written(drawn)).ends_with("at either end of its name")
+  if drawn.sites.keys().first_where(name => name != tidied(name)) is some(name) {
+    fault = if name != name.trim() { "a space at either end of" } else { "a line break in" }
+    expect refusal(written(drawn)) == "the site \"{name}\" can't have {fault} its name"
   }
 
   read = parse(written(plan))

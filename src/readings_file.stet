@@ -9,6 +9,7 @@ pub data Entry { line: Int, site: Text, reading: Reading? }
 
 pub table Fault | message: Str {
   bad_header    | "the first row must name the columns site, start, seconds and level"
+  line_break    | "a cell can't have a line break, so look for a stray quote"
   bad_start     | "start must be a local time such as 2026-09-25 22:00:00"
   bad_seconds   | "seconds must be 1 or more"
   too_long      | "the reading runs past the year 9998"
@@ -25,6 +26,12 @@ data Row is csv.Csv { site: Text, start: Text, seconds: Int, level: Text? }
 
 // Returns the rows in the file's order.
 pub fn parse(text: Str) -> List<Entry> {
+  // Two stray quotes would make one cell of the rows between them, and can't be told from a note of
+  // several lines. This comes first, as the reader may blame a later line or the number of cells.
+  if text.has('"') and text.lines().find_where(has_broken_cell) is some(index) {
+    fail InvalidRow { line: index + 1, fault: :line_break }
+  }
+
   var rows = csv.named_reader(text, ','), entries = List<Entry>()
   rows.rename_columns(name => name.trim().lower_ascii())
   if not csv.column_names<Row>().all(name => rows.names.has(name)) {
@@ -41,6 +48,14 @@ pub fn parse(text: Str) -> List<Entry> {
   }
 
   entries
+}
+
+// Says if a cell on this line runs on past its end, or holds a CR, which some programs end lines
+// with. Any other mistake is left for `parse` to find.
+fn has_broken_cell(line: Str) -> Bool {
+  if line.count(`"`) % 2 == 0 and not line.has('\r') { return false }
+  rows = csv.rows(line, ',') catch e { return e.kind == :unclosed_quote }
+  rows.any(row => row.any(cell => cell.has('\r')))
 }
 
 fn Row.reading(self) -> Reading? {

@@ -111,8 +111,16 @@ table Break | cell: Str {
 
 // Lines 1 and 4 are blank, line 2 is the header, and line 5 is a spreadsheet's blank row.
 test "a line break in any cell is refused, at the line where its row begins" {
-  row = `Park,2026-09-25 22:00,60,50,"dhol"`
-  var lines: List<Text> = ["", "site,start,seconds,level,notes", row, "", ",,,,", row, row]
+  row = "Park,2026-09-25 22:00,60,50,"
+  var lines: List<Text> = [
+    "",
+    "site,start,seconds,level,notes",
+    row,
+    "",
+    ",,,,",
+    row + `"dhol"`,
+    row,
+  ]
   line = each(2, 3, 5, 7)
   var cells = lines[line - 1].split(',').map(cell => Text(cell))
   cells[each(0..5)] = each(Break.all).cell
