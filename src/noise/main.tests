@@ -192,3 +192,61 @@ test "a quoted note on one line is accepted, with CRLF line ends" with scenarios
       """
   })
 }
+
+const failed_extension = "Shivaji Park,2026-09-25 22:00,7200,\n"
+
+test "a period in which the meter failed is marked, though it's before the first reading"
+    with scenarios {
+  readings = header + failed_extension + "Shivaji Park,2026-09-26 00:00,21600,41\n"
+  with_tool(() => {
+    expect site_section("Shivaji Park", readings) == """
+      Shivaji Park (residential): 41.0 dB in 360.00 measured minutes, 0.00 of them above the limit
+      Period     From              Until             Measured  Level  Limit  Minutes above  Verdict
+      extension  2026-09-25 22:00  2026-09-26 00:00        0%      -   55.0              -  too little data
+      night      2026-09-26 00:00  2026-09-26 06:00      100%   41.0   45.0           0.00  within
+      """
+  })
+}
+
+test "a site with only a gap has no readings, and the gap's period" with scenarios {
+  with_tool(() => {
+    write_file("readings.csv", header + failed_extension)
+    ran = run_command("plan.json readings.csv")
+    expect ran.stdout.cut_text("\nExtensions in").0 == """
+      Lalbaug Market (commercial): no readings
+
+      Shivaji Park (residential): no readings
+      Period     From              Until             Measured  Level  Limit  Minutes above  Verdict
+      extension  2026-09-25 22:00  2026-09-26 00:00        0%      -   55.0              -  too little data
+
+      KEM Hospital (silence): no readings
+
+      """
+  })
+}
+
+test "a gap after the last reading is listed up to its end" with scenarios {
+  readings =
+    header + "Shivaji Park,2026-09-25 22:00,7200,52\nShivaji Park,2026-09-26 00:00,79200,\n"
+  with_tool(() => {
+    expect site_section("Shivaji Park", readings) == """
+      Shivaji Park (residential): 52.0 dB in 120.00 measured minutes, 0.00 of them above the limit
+      Period     From              Until             Measured  Level  Limit  Minutes above  Verdict
+      extension  2026-09-25 22:00  2026-09-26 00:00      100%   52.0   55.0           0.00  within
+      2 periods  2026-09-26 00:00  2026-09-26 22:00        0%      -      -              -  too little data
+      """
+  })
+}
+
+const quiet_night = "KEM Hospital,2026-09-25 22:00,28800,38\n"
+
+test "a gap inside a reading changes nothing" with scenarios {
+  readings = header + quiet_night + "KEM Hospital,2026-09-25 23:00,21600,\n"
+  with_tool(() => {
+    expect site_section("KEM Hospital", readings) == """
+      KEM Hospital (silence): 38.0 dB in 480.00 measured minutes, 0.00 of them above the limit
+      Period  From              Until             Measured  Level  Limit  Minutes above  Verdict
+      night   2026-09-25 22:00  2026-09-26 06:00      100%   38.0   40.0           0.00  within
+      """
+  })
+}
