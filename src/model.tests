@@ -50,8 +50,12 @@ data Declared {
   after: Slots?,
 }
 
-// The readings of all the sites are added in order of `turn`.
+// The rows of all the sites are added in order of `turn`.
 data Measured { gap: Slots?, length: Slots, level: Loudness, turn: u8 }
+
+// A gap row may be anywhere, so it may overlap readings and other gaps.
+type Start = Int where 0 <= it <= 5 * slots_per_day
+data Failed { site: Site, start: Start, length: Slots, turn: u8 }
 
 data World {
   dawn: Dawn,
@@ -60,6 +64,7 @@ data World {
   coverage: Coverage,
   declared: List<Declared>,
   measured: [List<Measured>; 4],  // Each site has its own.
+  failed: List<Failed>,
 } where dusk < dawn + slots_per_day
 
 // These lay out the inputs, for both the model and the library.
@@ -73,7 +78,7 @@ fn World.slots_of(self, declared: Declared) -> (Int, Int) {
   (start, end)
 }
 
-data Heard { site: Site, start: Int, end: Int, level: Int, turn: u8 }
+data Heard { site: Site, start: Int, end: Int, level: Int?, turn: u8 }
 
 // Readings follow one another for five days, which is past the last night that can be declared.
 fn World.readings(self, site: Site) -> List<Heard> {
@@ -86,6 +91,18 @@ fn World.readings(self, site: Site) -> List<Heard> {
   }
 
   readings
+}
+
+fn World.rows(self, site: Site) -> List<Heard> {
+  gaps = @failed.filter(one => one.site == site).map(one => Heard {
+    site,
+    start: one.start,
+    end: one.start + one.length,
+    level: none,
+    turn: one.turn,
+  })
+
+  @readings(site) + gaps
 }
 
 fn span(start: Int, end: Int) -> Span {
@@ -122,20 +139,24 @@ fn average(levels: [Int]) -> Level? {
 }
 
 fn World.expected_site(self, site: Site) -> SiteReport {
-  var heard = Map<Int, Int>()
-  for reading in @readings(site) {
-    for slot in reading.start..reading.end { heard[slot] = reading.level }
+  var heard = Map<Int, Int>(), reported = Set<Int>()
+  for row in @rows(site) {
+    for slot in row.start..row.end {
+      reported.add(slot)
+      if row.level is some(level) { heard[slot] = level }
+    }
   }
 
-  findings = Findings { periods: @periods(site.zone, heard), level: average(heard.values()) }
+  periods = @periods(site.zone, heard, reported)
+  findings = Findings { periods, level: average(heard.values()) }
   SiteReport { name: site.name, zone: site.zone.name, findings }
 }
 
-fn World.periods(self, zone: Zone, heard: Map<Int, Int>) -> List<Assessment> {
+fn World.periods(self, zone: Zone, heard: Map<Int, Int>, reported: Set<Int>) -> List<Assessment> {
   slots = List.filled_by(9 * slots_per_day, index => index - slots_per_day)
   runs = slots.chunks_by(slot => @kind(zone, slot))
-  first = runs.find_where(run => run.any(slot => heard.has(slot))) else return []
-  last = runs.find_last_where(run => run.any(slot => heard.has(slot))) else return []
+  first = runs.find_where(run => run.any(slot => reported.has(slot))) else return []
+  last = runs.find_last_where(run => run.any(slot => reported.has(slot))) else return []
   runs[first..last + 1].map(
     run => @judged(zone, run, run.filter(slot => heard.has(slot)).map(slot => heard[slot]))
   )
@@ -213,9 +234,12 @@ fn World.plan(self) -> Plan {
 
 fn World.report(self) -> Report {
   var survey = Survey(@plan())
-  for one in Site.all.flat_map(site => @readings(site)).sorted_by(one => one.turn) {
-    reading = Reading { span: span(one.start, one.end), level: Decibels(one.level) }
-    survey.add(one.site.name, reading)
+  for one in Site.all.flat_map(site => @rows(site)).sorted_by(one => one.turn) {
+    during = span(one.start, one.end)
+    match one.level {
+      some(level) => survey.add(one.site.name, Reading { span: during, level: Decibels(level) })
+      none => survey.check_site(one.site.name)
+    }
   }
 
   survey.report()
@@ -248,6 +272,11 @@ test "a busy survey agrees with the model, wherever its nights begin and end" {
       Declared { name: :diwali, night: 2, zones: everywhere, slot: 0, before: 40, after: 40 },
     ],
     measured: [regular_readings(3), regular_readings(5), regular_readings(7), regular_readings(11)],
+    failed: [
+      Failed { site: :park, start: 5 * slots_per_day, length: 40, turn: 0 },
+      Failed { site: :park, start: 60, length: 30, turn: 90 },
+      Failed { site: :park, start: 70, length: 5, turn: 255 },
+    ],
   })
 }
 

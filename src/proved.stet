@@ -1,13 +1,17 @@
-// The spec's rules, claimed of a whole use of the library: make a Survey, add readings, and ask for
-// its report. These claims name only what a caller gives and gets. The command doesn't use this.
+// The spec's rules, claimed of a whole use of the library: make a Survey, add readings and gaps,
+// and ask for its report. These claims name only what a caller gives and gets. The command doesn't
+// use this.
 import time { Date }
 import ./calendar { Calendar, YearUsage }
+import ./decibels { Level }
+import ./local_time { StatedSpan }
 import ./series { Reading, in_order, seconds_in, times_measured }
 import ./survey { Plan, Report, SiteReport, Survey }
 import ./timetable { Period }
 import ./allowance
 
-pub data Submitted { site: Text, reading: Reading }
+// A reading, or a gap if it has no level.
+pub data Submitted { site: Text, span: StatedSpan, level: Level? }
 
 pub fn report_on(plan: Plan, submitted: [Submitted]) -> Report {
   // Sound input always gets a report, and no other input does.
@@ -23,6 +27,17 @@ pub fn report_on(plan: Plan, submitted: [Submitted]) -> Report {
   claim if succeeds {
     every one in result.sites {
       one.findings.counts_each_second_once(readings_at(submitted, one.name))
+    }
+  }
+
+  // So does every second of a gap, so no period that a row reaches into is left out.
+  claim if succeeds {
+    every one in result.sites {
+      every span in spans_at(submitted, one.name) {
+        every second in span.start..span.end {
+          one.findings.periods.count(row => row.period.span.has(second)) == 1
+        }
+      }
     }
   }
 
@@ -90,7 +105,10 @@ pub fn report_on(plan: Plan, submitted: [Submitted]) -> Report {
       survey.readings_at(name) == readings_at(submitted[..index], name)
     }
 
-    survey.add(one.site, one.reading)
+    match one.level {
+      some(level) => survey.add(one.site, Reading { span: one.span, level })
+      none => survey.check_site(one.site)
+    }
   }
 
   report = survey.report()
@@ -149,10 +167,16 @@ pub spec fn is_granted(report: Report, date: Date) -> Bool {
 }
 
 pub spec fn readings_at(submitted: [Submitted], name: Str) -> [Reading] {
-  submitted.filter(one => one.site == name).map(one => one.reading)
+  submitted
+    .filter(one => one.site == name)
+    .filter_map(one => one.level.map(level => Reading { span: one.span, level }))
 }
 
-// Each reading is for a site in the plan, and no second is measured twice at one site.
+pub spec fn spans_at(submitted: [Submitted], name: Str) -> [StatedSpan] {
+  submitted.filter(one => one.site == name).map(one => one.span)
+}
+
+// Each row is for a site in the plan, and no second is measured twice at one site.
 pub spec fn fit_plan(submitted: [Submitted], plan: Plan) -> Bool {
   submitted.all(one => plan.sites.has(one.site)) and every name, _ in plan.sites {
     every second: Int { times_measured(readings_at(submitted, name), second) <= 1 }
