@@ -1,10 +1,7 @@
 # Notes
 
 ## Open questions about the spec
-1. **Should a period before a site's first reading, or after its last, be marked?** It isn't listed,
-   even if gap rows cover it. So if the meter failed for a whole extension and then worked, the report
-   shows only the night. The alternative is to list any period with a gap row as "too little data".
-2. **How long may a site's readings span?** There's no limit, and time and memory grow with the span.
+1. **How long may a site's readings span?** There's no limit, and time and memory grow with the span.
    A year mistyped as 9026 costs about 300 MB for each site that has one. The alternative is to
    refuse a span of more than some years.
 
@@ -17,6 +14,8 @@
 6. A poorly covered period gets no verdict.
 7. Any other period is judged against its own zone's limit for those hours.
 8. Every row of my file is either read or refused. None is dropped silently, except a blank one.
+9. Every period in which I reported a reading or a gap is in the report.
+10. A gap row never changes a level, the measured time, the minutes above or a verdict.
 
 ## Other rules that a user would notice
 - A boundary's own second belongs to the period that starts there.
@@ -40,7 +39,9 @@
 - An extension must have hours in exactly one night.
 - A zone's extensions that overlap or touch make one period.
 - The night before an extension and the night after it are two periods, each averaged and judged by itself.
-- A site's periods run from its first reading to its last. A run of unmeasured ones is printed as one row.
+- A site's periods run from its earliest row to its latest, gap rows included. A row's end is not one of
+  its seconds. A run of unmeasured periods is printed as one row.
+- A site with only gap rows has its "no readings" line and then its table. One with no rows has just the line.
 - Names of sites and zones must match the plan's exactly, even in a row that's a gap. Spaces around a
   CSV cell are ignored, so a plan file is refused if a site's name begins or ends with one.
 - A CR by itself counts as a line break, in a cell or in a site's name. A quote that's never closed is

@@ -38,8 +38,9 @@ if its reader closed the pipe. Files have to be UTF-8.
 | `min_coverage_percent` | How much of a period has to be measured for a verdict | 75 |
 
 **The readings** are one or more CSV files, with rows in any order. Each row gives the `level` in dB
-at a `site` for some `seconds` from its `start`. An empty level is a gap. All times are on the local
-clock, with no offset: `2026-09-25 22:00`, `2026-09-25T22:00:30` or `2026-09-25 24:00`.
+at a `site` for some `seconds` from its `start`. An empty level is a gap, whose periods are reported
+even if nothing else was measured in them. All times are on the local clock, with no offset:
+`2026-09-25 22:00`, `2026-09-25T22:00:30` or `2026-09-25 24:00`.
 
 Every row, the header too, has to be on one line. A file with a line break inside a cell is refused,
 as that can't be told from stray quotes that would hide rows. So is a plan with one in a site's name.
@@ -49,20 +50,24 @@ as that can't be told from stray quotes that would hide rows. So is a plan with 
 In your own project, run `stet add THIS_FOLDER festival/noise_limits`, and write
 `import festival/noise_limits`. [noise_limits.stet](noise_limits.stet) lists all that you can use.
 
-Make a `Survey` from a `Plan`, `add` the readings, and ask for its `report()`, which is plain data.
-[example/demo.stet](example/demo.stet) does that, and [src/survey.stet](src/survey.stet) is the place
-to start reading. `parse_plan`, `parse_readings` and `format_report` handle the command's formats.
+Make a `Survey` from a `Plan`, give it readings with `add` and gaps with `add_gap`, and ask for its
+`report()`, which is plain data. [example/demo.stet](example/demo.stet) does that, and
+[src/survey.stet](src/survey.stet) is the place to start reading. `parse_plan`, `parse_readings` and
+`format_report` handle the command's formats. An `Entry` from `parse_readings` that has no `reading`
+is a gap, so pass its `span` to `add_gap`.
 
 ## What's proved, and what's tested
 
-**Proved** for every plan and every list of readings, from making a `Survey` to the `Report` that it
-returns. [src/proved.stet](src/proved.stet) states the main rules in terms of just those.
+**Proved** for every plan and every list of readings and gaps, from making a `Survey` to the `Report`
+that it returns. [src/proved.stet](src/proved.stet) states the main rules in terms of just those.
 - A plan is refused just if it names a zone with no limits, or has an extension with no zones or
-  without exactly one night. Readings are refused just for an unknown site, or a second that's
-  measured twice at one site.
-- Every site is reported, in the plan's order, from its own readings and no others.
+  without exactly one night. Readings and gaps are refused just for an unknown site, or a second
+  that's measured twice at one site.
+- Every site is reported, in the plan's order, from its own readings and gaps and no others.
 - Every measured second at a site falls in exactly one period, and the periods' measured time adds up
-  to that of the readings. The periods run from the first reading to the last, with none left out.
+  to that of the readings.
+- A site's periods run from its earliest reading or gap to its latest, with none left out. A gap
+  never changes a level, the measured time, the time above the limit or a verdict.
 - A date's day runs from `day_starts` to `night_starts`, and its night runs on from there, through
   midnight, until the next day starts.
 - A second is in an extension just if it's in a granted night, and one declaration names both that
@@ -77,8 +82,8 @@ returns. [src/proved.stet](src/proved.stet) states the main rules in terms of ju
 - A survey's calls end, and can't panic outside the average, given enough memory.
 
 **The proofs stop** at the average, and at the files. They show which seconds and levels go into each
-average, but not that its floating-point arithmetic is right. They start from a `Plan` and its
-`Reading`s and end at a `Report`, so they say nothing of the command's text.
+average, but not that its floating-point arithmetic is right. They start from a `Plan`, its
+`Reading`s and its gaps, and end at a `Report`, so they say nothing of the command's text.
 
 **Only tested:**
 - The energy average and its rounding, and that it lies between the quietest and loudest readings.

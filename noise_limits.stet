@@ -1,5 +1,5 @@
 // Judges street noise against each zone's day, night and festival limits. This is all that callers
-// see. Make a Survey from a Plan, add the readings, and ask for its Report.
+// see. Make a Survey from a Plan, add the readings and the gaps, and ask for its Report.
 pub module
 
 import csv

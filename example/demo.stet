@@ -20,6 +20,9 @@ fn main() {
     level: 52.5,
   })
 
+  // The meter then failed, until an hour into the next day.
+  survey.add_gap("Shivaji Park", Span { start: dusk + 3 * hour, end: dusk + 9 * hour })
+
   report = survey.report()
   for row in report.sites[0].findings.periods {
     verdict = if row.verdict is some(found) { found.name } else { "too little data" }

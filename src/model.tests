@@ -238,7 +238,7 @@ fn World.report(self) -> Report {
     during = span(one.start, one.end)
     match one.level {
       some(level) => survey.add(one.site.name, Reading { span: during, level: Decibels(level) })
-      none => survey.check_site(one.site.name)
+      none => survey.add_gap(one.site.name, during)
     }
   }
 

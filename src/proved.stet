@@ -6,6 +6,7 @@ import ./calendar { Calendar, YearUsage }
 import ./decibels { Level }
 import ./local_time { StatedSpan }
 import ./series { Reading, in_order, seconds_in, times_measured }
+import ./site { spans_of }
 import ./survey { Plan, Report, SiteReport, Survey }
 import ./timetable { Period }
 import ./allowance
@@ -30,14 +31,10 @@ pub fn report_on(plan: Plan, submitted: [Submitted]) -> Report {
     }
   }
 
-  // So does every second of a gap, so no period that a row reaches into is left out.
+  // So does every second of a gap. A site's periods run from its earliest row to its latest.
   claim if succeeds {
     every one in result.sites {
-      every span in spans_at(submitted, one.name) {
-        every second in span.start..span.end {
-          one.findings.periods.count(row => row.period.span.has(second)) == 1
-        }
-      }
+      one.findings.runs_from_first_to_last(spans_at(submitted, one.name))
     }
   }
 
@@ -105,9 +102,13 @@ pub fn report_on(plan: Plan, submitted: [Submitted]) -> Report {
       survey.readings_at(name) == readings_at(submitted[..index], name)
     }
 
+    invariant every name, _ in plan.sites {
+      survey.gaps_at(name) == gaps_at(submitted[..index], name)
+    }
+
     match one.level {
       some(level) => survey.add(one.site, Reading { span: one.span, level })
-      none => survey.check_site(one.site)
+      none => survey.add_gap(one.site, one.span)
     }
   }
 
@@ -120,6 +121,15 @@ pub fn report_on(plan: Plan, submitted: [Submitted]) -> Report {
     one.findings.counts_each_second_once(readings_at(submitted, one.name))
   } by {
     order_is_ignored(one, readings_at(submitted, one.name))
+  }
+
+  prove every one in report.sites {
+    one.findings.runs_from_first_to_last(spans_at(submitted, one.name))
+  } by {
+    prove survey.gaps_at(one.name) == gaps_at(submitted, one.name)
+    spec kept = spans_of(in_order(readings_at(submitted, one.name)), gaps_at(submitted, one.name))
+    each_row_is_kept(submitted, one.name)
+    same_spans_same_periods(one, kept, spans_at(submitted, one.name))
   }
 
   spec calendar = survey.own_calendar()
@@ -172,6 +182,10 @@ pub spec fn readings_at(submitted: [Submitted], name: Str) -> [Reading] {
     .filter_map(one => one.level.map(level => Reading { span: one.span, level }))
 }
 
+pub spec fn gaps_at(submitted: [Submitted], name: Str) -> [StatedSpan] {
+  submitted.filter(one => one.site == name and one.level is none).map(one => one.span)
+}
+
 pub spec fn spans_at(submitted: [Submitted], name: Str) -> [StatedSpan] {
   submitted.filter(one => one.site == name).map(one => one.span)
 }
@@ -186,6 +200,32 @@ pub spec fn fit_plan(submitted: [Submitted], plan: Plan) -> Bool {
 proof fn order_is_ignored(one: SiteReport, readings: [Reading]) {
   require one.findings.counts_each_second_once(in_order(readings))
   claim one.findings.counts_each_second_once(readings)
+}
+
+spec fn have_same_spans(some_spans: [StatedSpan], others: [StatedSpan]) -> Bool {
+  some_spans.all(span => others.has(span)) and others.all(span => some_spans.has(span))
+}
+
+// Each of a site's rows is either one of its readings or one of its gaps.
+proof fn each_row_is_kept(submitted: [Submitted], name: Str) {
+  spec readings = readings_at(submitted, name)
+  spec gaps = gaps_at(submitted, name)
+  claim have_same_spans(spans_of(in_order(readings), gaps), spans_at(submitted, name))
+
+  prove every one in submitted {
+    if one.site == name {
+      if one.level is some(level) {
+        in_order(readings).has(Reading { span: one.span, level })
+      } else {
+        gaps.has(one.span)
+      }
+    }
+  }
+}
+
+proof fn same_spans_same_periods(one: SiteReport, spans: [StatedSpan], others: [StatedSpan]) {
+  require have_same_spans(spans, others) and one.findings.runs_from_first_to_last(spans)
+  claim one.findings.runs_from_first_to_last(others)
 }
 
 proof fn kinds_follow_the_plan(

@@ -1,11 +1,11 @@
 // Reads meter readings from CSV. README.md describes the format.
 import csv
 import ./decibels
-import ./local_time { Span, StatedTime }
+import ./local_time { Span, StatedSpan, StatedTime }
 import ./series { Reading }
 
-// A row with an empty level is a gap, and has no reading.
-pub data Entry { line: Int, site: Text, reading: Reading? }
+// A row with an empty level is a gap, which has a span but no reading.
+pub data Entry { line: Int, site: Text, span: StatedSpan, reading: Reading? }
 
 pub table Fault | message: Str {
   bad_header    | "the first row must name the columns site, start, seconds and level"
@@ -43,8 +43,8 @@ pub fn parse(text: Str) -> List<Entry> {
     if rows.row.all(cell => cell.is_blank()) { continue }
 
     row = rows.decode<Row>(csv.RecordOptions { trim_cells: true })
-    reading = row.reading() catch fault { fail InvalidRow { line: rows.line, fault } }
-    entries.push(Entry { line: rows.line, site: row.site, reading })
+    entry = row.entry(rows.line) catch fault { fail InvalidRow { line: rows.line, fault } }
+    entries.push(entry)
   }
 
   entries
@@ -58,10 +58,11 @@ fn has_broken_cell(line: Str) -> Bool {
   rows.any(row => row.any(cell => cell.has('\r')))
 }
 
-fn Row.reading(self) -> Reading? {
+fn Row.entry(take self, line: Int) -> Entry {
   start = local_time.parse(@start) else fail Fault.bad_start
   if @seconds < 1 { fail Fault.bad_seconds }
   end = StatedTime.of(i128(start) + @seconds) else fail Fault.too_long
-  level = decibels.parse(try @level) else fail Fault.bad_level
-  Reading { span: Span { start, end }, level }
+  span = Span { start, end }
+  level = @level.map(cell => decibels.parse(cell) else fail Fault.bad_level)
+  Entry { line, site: @site, span, reading: level.map(known => Reading { span, level: known }) }
 }

@@ -7,12 +7,13 @@ const header = "site,start,seconds,level\n"
 test "columns are found by name, as a spreadsheet may save them" {
   text = "\u{feff}Level, Site ,Start,Seconds,Notes\r\n,,,,\r\n 88.26 ,\"Dadar, West\",2026-09-25T23:59:30,90,dhol\r\n"
   reading = Reading { span: span_of("2026-09-25 23:59:30", "2026-09-26 00:01"), level: 88.3 }
-  expect parse(text) == [Entry { line: 3, site: "Dadar, West", reading }]
+  expect parse(text) == [Entry { line: 3, site: "Dadar, West", span: reading.span, reading }]
 }
 
 test "a row with an empty level is a gap" {
+  span = span_of("2026-09-25 22:00", "2026-09-25 22:01")
   expect parse("{header}Park,2026-09-25 22:00,60,{each("", " ")}\n")
-    == [Entry { line: 2, site: "Park", reading: none }]
+    == [Entry { line: 2, site: "Park", span, reading: none }]
 }
 
 test "a bad row is refused, with its line" {
@@ -66,7 +67,7 @@ test "every row is read back, with its own line" (rows: List<Written>) {
     for _ in 0..row.copies {
       seconds = row.span.end - row.span.start
       lines.push("{row.site.cell},{local_time.format(row.span.start)},{seconds},{level_cell},")
-      expected.push(Entry { line: lines.size, site: row.site.spelled, reading })
+      expected.push(Entry { line: lines.size, site: row.site.spelled, span: row.span, reading })
     }
   }
 

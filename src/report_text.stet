@@ -23,10 +23,20 @@ pub fn write(report: Report) -> Text {
 fn site_section(site: SiteReport) -> Text {
   title = printf.replace_control_chars("{site.name} ({site.zone})")
   findings = site.findings
-  level = findings.level else return "{title}: no readings\n"
+  summary = if findings.level is some(level) {
+    "{level} dB in {minutes(findings.measured_seconds())} measured minutes, "
+      + "{minutes(findings.seconds_above())} of them above the limit"
+  } else {
+    "no readings"
+  }
 
+  "{title}: {summary}\n" + periods_table(findings.periods)
+}
+
+fn periods_table(periods: [Assessment]) -> Text {
+  if periods.is_empty() { return "" }
   var rows: List<List<Text>> = [headings]
-  for run in findings.periods.chunks_by(period => period.level is none) {
+  for run in periods.chunks_by(period => period.level is none) {
     if run[0].level is none and run.size > 1 {
       rows.push(gap_row(run))
     } else {
@@ -34,9 +44,7 @@ fn site_section(site: SiteReport) -> Text {
     }
   }
 
-  "{title}: {level} dB in {minutes(findings.measured_seconds())} measured minutes, "
-    + "{minutes(findings.seconds_above())} of them above the limit\n"
-    + unicode.format_table(rows, alignments)
+  unicode.format_table(rows, alignments)
 }
 
 fn period_row(row: Assessment) -> List<Text> {

@@ -63,20 +63,6 @@ pub spec fn times_measured(readings: [Reading], second: Int) -> Int {
   readings.count(reading => reading.span.has(second))
 }
 
-// Returns the span from the first reading to the last, or none if there are no readings.
-pub fn Series.extent(self) -> StatedSpan? {
-  claim (result is none) == @readings.is_empty()
-  claim if result is some(extent) {
-    every reading in @readings {
-      extent.start <= reading.span.start and reading.span.end <= extent.end
-    }
-  }
-
-  first = try @readings.first()
-  last = try @readings.last()
-  Span { start: first.span.start, end: last.span.end }
-}
-
 // Returns the parts of the readings that lie in the span. A gap adds nothing.
 pub fn Series.cut(self, span: Span) -> List<Sound> {
   claim result == @readings.filter_map(reading => reading.part_in(span))

@@ -5,7 +5,6 @@ fn reading(start: Time, end: Time, level: Level) -> Reading {
 test "readings are put in order, and cut at both ends of a span" {
   series =
     Series([reading(40, 60, 70), reading(0, 10, 50), reading(60, 70, 80), reading(10, 30, 60)])
-  expect series.extent() == Span { start: 0, end: 70 }
   expect series.cut(Span { start: 25, end: 47 })
     == [Sound { level: 60, seconds: 5 }, Sound { level: 70, seconds: 7 }]
   expect series.cut(Span { start: 12, end: 14 }) == [Sound { level: 60, seconds: 2 }]
@@ -15,8 +14,6 @@ test "a gap has no sound" {
   series = Series([reading(0, 10, 50), reading(20, 30, 60)])
   expect series.cut(Span { start: 10, end: 20 }).is_empty()
 }
-
-test "no readings have no extent" { expect Series([]).extent() is none }
 
 test "a second that is measured twice is refused" {
   expect Series([reading(9, 20, 60), reading(0, 10, 50)]) fails Overlap { at: 9 }

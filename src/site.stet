@@ -1,11 +1,12 @@
 // All the periods of one site, and their totals.
 import ./assessment { Assessment, Coverage, Limits }
 import ./decibels { Level, Sound }
+import ./local_time { Span, StatedSpan }
 import ./series { Reading, Series, seconds_in }
 import ./timetable { Timetable }
 
 pub data Findings {
-  // Each period from the first reading to the last, including any that nobody measured.
+  // Each period from the site's earliest reading or gap to its latest, even if nobody measured it.
   periods: List<Assessment>,
   // The average of all that was measured. It mixes periods, so it has no limit and no verdict.
   level: Level?,
@@ -17,6 +18,7 @@ pub fn Findings.seconds_above(self) -> Int { @periods.sum(period => period.secon
 
 pub fn assess(
   series: Series,
+  gaps: [StatedSpan],
   timetable: Timetable,
   limits: Limits,
   min_coverage: Coverage,
@@ -28,14 +30,42 @@ pub fn assess(
   }
 
   claim result.counts_each_second_once(series.readings)
-  claim result.runs_from_first_to_last(series.readings)
+  claim result.runs_from_first_to_last(spans_of(series.readings, gaps))
   claim result.has_level_of(series.readings)
 
-  extent = series.extent() else return Findings { periods: [], level: none }
+  extent = extent_of(series.readings, gaps) else return Findings { periods: [], level: none }
   periods = timetable.periods_over(extent)
     .map(period => assessment.assess(series, period, limits, min_coverage))
   proof periods_add_up(periods, series.readings)
   Findings { periods, level: decibels.energy_average(series.cut(extent)) }
+}
+
+// Returns the span from the earliest start to the latest end, or none if there are no rows.
+pub fn extent_of(readings: [Reading], gaps: [StatedSpan]) -> StatedSpan? {
+  spec spans = spans_of(readings, gaps)
+  claim (result is none) == spans.is_empty()
+  claim if result is some(extent) { is_extent_of(spans, extent.start, extent.end) }
+
+  var extent: StatedSpan? = none
+  for reading in readings { extent = widened(extent, reading.span) }
+  for gap in gaps { extent = widened(extent, gap) }
+  extent
+}
+
+fn widened(extent: StatedSpan?, span: StatedSpan) -> StatedSpan {
+  known = extent else return span
+  Span { start: min(known.start, span.start), end: max(known.end, span.end) }
+}
+
+// The span of each of a site's rows.
+pub spec fn spans_of(readings: [Reading], gaps: [StatedSpan]) -> [StatedSpan] {
+  readings.map(reading => reading.span) + gaps
+}
+
+pub spec fn is_extent_of(spans: [StatedSpan], start: Int, end: Int) -> Bool {
+  spans.all(span => start <= span.start and span.end <= end)
+    and spans.any(span => span.start == start)
+    and spans.any(span => span.end == end)
 }
 
 // Every measured second falls in exactly one period, and no measured time is lost or invented.
@@ -50,14 +80,20 @@ pub spec fn Findings.counts_each_second_once(self, readings: [Reading]) -> Bool 
 }
 
 // The periods follow one another with none left out, so one that nobody measured is still listed.
-// None is wholly before the first reading or after the last.
-pub spec fn Findings.runs_from_first_to_last(self, readings: [Reading]) -> Bool {
+// They take in every second of the spans, and none is wholly before the first span or after the
+// last.
+pub spec fn Findings.runs_from_first_to_last(self, spans: [StatedSpan]) -> Bool {
   (every index in 1..@periods.size {
     @periods[index - 1].period.span.end == @periods[index].period.span.start
   })
+    and (every span in spans {
+      every second in span.start..span.end {
+        @periods.count(row => row.period.span.has(second)) == 1
+      }
+    })
     and every row in @periods {
-      readings.any(reading => reading.span.start < row.period.span.end)
-        and readings.any(reading => row.period.span.start < reading.span.end)
+      spans.any(span => span.start < row.period.span.end)
+        and spans.any(span => row.period.span.start < span.end)
     }
 }
 

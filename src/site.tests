@@ -1,6 +1,6 @@
 import ./helpers { span_of, usual_hours }
 
-fn findings(readings: [(Str, Str, Level)]) -> Findings {
+fn findings(readings: [(Str, Str, Level)], gaps: [StatedSpan] = []) -> Findings {
   series =
     Series(readings.map(((start, end, level)) => Reading { span: span_of(start, end), level }))
   timetable = Timetable {
@@ -8,7 +8,7 @@ fn findings(readings: [(Str, Str, Level)]) -> Findings {
     extended: [span_of("2026-09-25 22:00", "2026-09-25 24:00")],
   }
 
-  assess(series, timetable, Limits { day: 55, night: 45, extension: 55 }, 75)
+  assess(series, gaps, timetable, Limits { day: 55, night: 45, extension: 55 }, 75)
 }
 
 test "one long reading is cut at every boundary that it crosses" {
@@ -30,6 +30,26 @@ test "a period that was missed altogether is listed, and doesn't lower the site'
 
 test "a site with no readings has no periods" {
   expect findings([]) == Findings { periods: [], level: none }
+}
+
+test "the extent runs from the earliest start to the latest end, in any order" {
+  readings = [(40, 60), (0, 10), (60, 70), (10, 30)].map(((start, end)) => Reading {
+    span: Span { start, end },
+    level: 50,
+  })
+
+  expect extent_of(readings, []) == Span { start: 0, end: 70 }
+  expect extent_of(readings, [Span { start: -5, end: 90 }, Span { start: 75, end: 80 }])
+    == Span { start: -5, end: 90 }
+  expect extent_of([], []) is none
+}
+
+test "gaps at the ends of the calendar have periods" {
+  gap = each(
+    span_of("0001-01-01 00:00", "0001-01-01 07:00"),
+    span_of("9998-12-31 21:00", "9998-12-31 24:00"),
+  )
+  expect findings([], [gap]).periods.size == 2
 }
 
 test "readings at the ends of the calendar have periods" {

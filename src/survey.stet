@@ -1,10 +1,11 @@
-// The heart of the library. Make a Survey from a Plan, add the readings, and ask for its Report.
+// The heart of the library. Make a Survey from a Plan, add the readings and the gaps, and ask for
+// its Report.
 import ./assessment { Coverage, Limits }
 import ./calendar { Calendar, Extension, YearUsage }
 import ./hours { Hours }
-import ./local_time { Time }
+import ./local_time { StatedSpan, Time }
 import ./series { Reading, Series, in_order, times_measured }
-import ./site { Findings }
+import ./site { Findings, spans_of }
 
 pub data Plan {
   hours: Hours,
@@ -42,7 +43,7 @@ pub Problem is Shown {
 
 pub type Survey { calendar: Calendar, min_coverage: Coverage, sites: Map<Text, Site> }
 
-type Site { zone: Text, limits: Limits, readings: List<Reading> = [] }
+type Site { zone: Text, limits: Limits, readings: List<Reading> = [], gaps: List<StatedSpan> = [] }
 
 pub fn Survey.new(plan: Plan) -> Survey fails Problem {
   claim terminates
@@ -50,7 +51,7 @@ pub fn Survey.new(plan: Plan) -> Survey fails Problem {
   claim succeeds == plan.fits_together()
   claim if succeeds { result.follows(plan) }
   claim if succeeds {
-    every _, entry in result.sites { entry.readings.is_empty() }
+    every _, entry in result.sites { entry.readings.is_empty() and entry.gaps.is_empty() }
   }
 
   // An extension for no zone, or a misspelled one, would use up a night and permit nothing.
@@ -88,6 +89,7 @@ pub fn Survey.add(edit self, site_name: Str, reading: Reading) fails Problem {
     @sites.get(name) is some(after)
       and after.zone == before.zone
       and after.limits == before.limits
+      and after.gaps == before.gaps
       and after.readings
         == if name == site_name { before.readings + [reading] } else { before.readings }
   }
@@ -96,7 +98,30 @@ pub fn Survey.add(edit self, site_name: Str, reading: Reading) fails Problem {
   found.readings.push(reading)
 }
 
-// Refuses a name that `add` would refuse. It's for a gap, which names a site but adds nothing.
+// Records that nothing was measured, so that the span's periods are reported. It may overlap other
+// gaps, and readings, which still count.
+pub fn Survey.add_gap(edit self, site_name: Str, gap: StatedSpan) fails Problem {
+  claim terminates
+  claim never panics
+  claim succeeds == (old @sites).has(site_name)
+  claim if fails { identical(self, old self) }
+
+  // The gap goes to the site that's named, and nothing else changes.
+  claim identical(self, Survey { ..old self, sites: @sites })
+  claim @sites.keys() == (old @sites).keys()
+  claim every name, before in old @sites {
+    @sites.get(name) is some(after)
+      and after.zone == before.zone
+      and after.limits == before.limits
+      and after.readings == before.readings
+      and after.gaps == if name == site_name { before.gaps + [gap] } else { before.gaps }
+  }
+
+  edit found = @sites.get(site_name) else fail :unknown_site(site_name)
+  found.gaps.push(gap)
+}
+
+// Refuses a name that `add` and `add_gap` would refuse.
 pub fn Survey.check_site(self, site_name: Str) fails Problem {
   claim terminates
   claim never panics
@@ -136,7 +161,8 @@ pub fn Survey.report(self) -> Report fails Problem {
     invariant every one in sites { @is_site_report(one) }
 
     series = Series(entry.readings) catch overlap { fail :measured_twice(name, overlap.at) }
-    findings = site.assess(series, @calendar.timetable(entry.zone), entry.limits, @min_coverage)
+    timetable = @calendar.timetable(entry.zone)
+    findings = site.assess(series, entry.gaps, timetable, entry.limits, @min_coverage)
     prove @is_site_report(SiteReport { name, zone: entry.zone, findings })
     sites.push(SiteReport { name, zone: entry.zone, findings })
   }
@@ -171,14 +197,18 @@ internal spec fn Survey.readings_at(self, name: Str) -> [Reading] {
   if @sites.get(name) is some(entry) { entry.readings } else { [] }
 }
 
+internal spec fn Survey.gaps_at(self, name: Str) -> [StatedSpan] {
+  if @sites.get(name) is some(entry) { entry.gaps } else { [] }
+}
+
 // The findings come from the site's own readings, and are judged by its own zone's hours and
-// limits.
+// limits. Its gaps only add periods.
 internal spec fn Survey.is_site_report(self, report: SiteReport) -> Bool {
   entry = @sites.get(report.name) else return false
   readings = in_order(entry.readings)
   report.zone == entry.zone
     and report.findings.counts_each_second_once(readings)
-    and report.findings.runs_from_first_to_last(readings)
+    and report.findings.runs_from_first_to_last(spans_of(readings, entry.gaps))
     and report.findings.has_level_of(readings)
     and every row in report.findings.periods {
       @calendar.is_period(entry.zone, row.period)

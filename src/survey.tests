@@ -53,6 +53,16 @@ test "a plan that doesn't fit together is refused" {
   }) fails :not_one_night("Visarjan")
 }
 
+test "a gap needs a site in the plan, and adds periods to that site alone" {
+  var survey = Survey(plan())
+  expect survey.add_gap("Beach", late_reading().span) fails :unknown_site("Beach")
+  survey.add_gap("Park", late_reading().span)
+  survey.add_gap("Park", late_reading().span)
+  expect survey.report().sites
+      .map(one => one.findings.periods.map(row => (row.period.kind, row.level, row.verdict)))
+    == [[(:extension, none, none)], []]
+}
+
 test "a reading needs a site in the plan, and seconds of its own" {
   var survey = Survey(plan())
   expect survey.add("Beach", late_reading()) fails :unknown_site("Beach")

@@ -16,4 +16,5 @@ stet run src/main.stet > out
 diff - out <<'END'
 extension: 0 s above 55.0 dB, within
 night: 3600 s above 45.0 dB, too little data
+day: 0 s above 55.0 dB, too little data
 END

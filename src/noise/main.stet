@@ -41,7 +41,7 @@ fn add_readings(edit survey: Survey, file: cli.File) {
 fn add_entry(edit survey: Survey, entry: Entry) {
   match entry.reading {
     some(reading) => survey.add(entry.site, reading)
-    none => survey.check_site(entry.site)
+    none => survey.add_gap(entry.site, entry.span)
   }
 }
 
