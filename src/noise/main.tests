@@ -250,3 +250,32 @@ test "a gap inside a reading changes nothing" with scenarios {
       """
   })
 }
+
+test "a site's rows may span 3,660 days" with scenarios {
+  readings = header + quiet_night + "KEM Hospital,2036-10-02 21:00,3600,\n"
+  with_tool(() => {
+    expect site_section("KEM Hospital", readings) == """
+      KEM Hospital (silence): 38.0 dB in 480.00 measured minutes, 0.00 of them above the limit
+      Period        From              Until             Measured  Level  Limit  Minutes above  Verdict
+      night         2026-09-25 22:00  2026-09-26 06:00      100%   38.0   40.0           0.00  within
+      7319 periods  2026-09-26 06:00  2036-10-02 22:00        0%      -      -              -  too little data
+      """
+  })
+}
+
+test "a site's rows are refused if they span any more, in one file or two" with scenarios {
+  (row, end) = each(
+    ("KEM Hospital,2036-10-02 21:00,3601,\n", "2036-10-02 22:00:01"),
+    ("KEM Hospital,9026-09-26 22:00,3600,50\n", "9026-09-26 23:00"),
+  )
+  files = each("both.csv", "night.csv late.csv", "late.csv night.csv")
+  with_tool(() => {
+    write_file("both.csv", header + quiet_night + row)
+    write_file("night.csv", header + quiet_night)
+    write_file("late.csv", header + row)
+    expect run_command("plan.json {files}") == refused(
+      1,
+      "the rows at \"KEM Hospital\" span more than 3,660 days, from 2026-09-25 22:00 to {end}",
+    )
+  })
+}
