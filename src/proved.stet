@@ -6,7 +6,7 @@ import ./calendar { Calendar, YearUsage }
 import ./decibels { Level }
 import ./local_time { StatedSpan }
 import ./series { Reading, in_order, seconds_in, times_measured }
-import ./site { spans_of }
+import ./site { are_within_max_days, spans_of }
 import ./survey { Plan, Report, SiteReport, Survey }
 import ./timetable { Period }
 import ./allowance
@@ -190,10 +190,11 @@ pub spec fn spans_at(submitted: [Submitted], name: Str) -> [StatedSpan] {
   submitted.filter(one => one.site == name).map(one => one.span)
 }
 
-// Each row is for a site in the plan, and no second is measured twice at one site.
+// Each row is for a site in the plan. No site's rows span too long, or measure a second twice.
 pub spec fn fit_plan(submitted: [Submitted], plan: Plan) -> Bool {
   submitted.all(one => plan.sites.has(one.site)) and every name, _ in plan.sites {
-    every second: Int { times_measured(readings_at(submitted, name), second) <= 1 }
+    are_within_max_days(spans_at(submitted, name))
+      and every second: Int { times_measured(readings_at(submitted, name), second) <= 1 }
   }
 }
 

@@ -23,6 +23,7 @@ pub fn assess(
   limits: Limits,
   min_coverage: Coverage,
 ) -> Findings {
+  proved require are_within_max_days(spans_of(series.readings, gaps))
   claim every row in result.periods {
     timetable.is_period(row.period)
       and row.measures(series.readings)
@@ -66,6 +67,13 @@ pub spec fn is_extent_of(spans: [StatedSpan], start: Int, end: Int) -> Bool {
   spans.all(span => start <= span.start and span.end <= end)
     and spans.any(span => span.start == start)
     and spans.any(span => span.end == end)
+}
+
+// No span ends more than 3,660 days after any of them starts.
+pub spec fn are_within_max_days(spans: [StatedSpan]) -> Bool {
+  every first in spans {
+    every last in spans { last.end - first.start <= 3660 * 24 * 3600 }
+  }
 }
 
 // Every measured second falls in exactly one period, and no measured time is lost or invented.

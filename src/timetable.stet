@@ -1,6 +1,10 @@
 // One zone's time, divided into day, night and extension periods.
 import ./hours { Hours }
-import ./local_time { Span, StatedSpan, StatedTime, Time }
+import ./local_time { Span, StatedSpan, StatedTime, Time, seconds_per_day }
+
+// The longest span that's cut into periods, since time and memory grow with it. A site whose rows
+// span more has most likely had a year mistyped.
+pub const max_days = 3660
 
 pub type Kind = day | night | extension
 
@@ -20,6 +24,7 @@ pub fn Timetable.kind_at(self, second: Int) -> Kind {
 
 // Returns, in order, the whole periods that the span reaches into.
 pub fn Timetable.periods_over(self, span: StatedSpan) -> List<Period> {
+  proved require span.seconds() <= max_days * seconds_per_day
   claim every period in result { @is_period(period) }
 
   // Every second of the span is in exactly one of them.
