@@ -1,9 +1,7 @@
 # Notes
 
 ## Open questions about the spec
-1. **How long may a site's readings span?** There's no limit, and time and memory grow with the span.
-   A year mistyped as 9026 costs about 300 MB for each site that has one. The alternative is to
-   refuse a span of more than some years.
+None.
 
 ## Rules that must always hold
 1. Every second that I measured is counted in exactly one period.
@@ -28,6 +26,8 @@
 - A level that rounds to 0 or less, or to above 200, is refused, as it's a meter's code for no reading.
 - Two readings that cover the same second at one site are refused, even if they're identical.
 - A gap row may overlap readings and other gaps. The reading counts, as another meter may have taken it.
+- A site's rows that span too many days are refused once all the files are read, and before any overlap
+  is. The message has the earliest start and the latest end, and no file or line.
 - Any mistake in the input stops the run, and no report is printed.
 - A night has the date, and so the year, of the evening on which it began.
 - An extension has the zone's day limit, unless the plan gives that zone an extension limit of its own.

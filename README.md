@@ -45,6 +45,10 @@ even if nothing else was measured in them. All times are on the local clock, wit
 Every row, the header too, has to be on one line. A file with a line break inside a cell is refused,
 as that can't be told from stray quotes that would hide rows. So is a plan with one in a site's name.
 
+One site's rows, gaps included and across all files, may span 3,660 days at most, from the earliest
+start to the latest end. More is taken for a mistyped year, and is refused by the command and by the
+library's `report()`.
+
 ## The library
 
 In your own project, run `stet add THIS_FOLDER festival/noise_limits`, and write
@@ -61,8 +65,9 @@ is a gap, so pass its `span` to `add_gap`.
 **Proved** for every plan and every list of readings and gaps, from making a `Survey` to the `Report`
 that it returns. [src/proved.stet](src/proved.stet) states the main rules in terms of just those.
 - A plan is refused just if it names a zone with no limits, or has an extension with no zones or
-  without exactly one night. Readings and gaps are refused just for an unknown site, or a second
-  that's measured twice at one site.
+  without exactly one night. Readings and gaps are refused just for an unknown site, a second
+  that's measured twice at one site, or a site's rows that span more than 3,660 days. That last
+  refusal has the site's earliest start and latest end, and no such span is ever cut into periods.
 - Every site is reported, in the plan's order, from its own readings and gaps and no others.
 - Every measured second at a site falls in exactly one period, and the periods' measured time adds up
   to that of the readings.

@@ -112,7 +112,18 @@ pub fn report_on(plan: Plan, submitted: [Submitted]) -> Report {
     }
   }
 
+  prove every name, _ in plan.sites {
+    are_within_max_days(spans_of(survey.readings_at(name), survey.gaps_at(name)))
+      == are_within_max_days(spans_at(submitted, name))
+  } by {
+    same_days(submitted, name)
+  }
+
   report = survey.report()
+  prove every name, _ in plan.sites {
+    are_within_max_days(spans_of(survey.readings_at(name), survey.gaps_at(name)))
+  }
+
   prove every one in report.sites {
     plan.sites.has(one.name) and survey.readings_at(one.name) == readings_at(submitted, one.name)
   }
@@ -127,9 +138,7 @@ pub fn report_on(plan: Plan, submitted: [Submitted]) -> Report {
     one.findings.runs_from_first_to_last(spans_at(submitted, one.name))
   } by {
     prove survey.gaps_at(one.name) == gaps_at(submitted, one.name)
-    spec kept = spans_of(in_order(readings_at(submitted, one.name)), gaps_at(submitted, one.name))
-    each_row_is_kept(submitted, one.name)
-    same_spans_same_periods(one, kept, spans_at(submitted, one.name))
+    same_periods(submitted, one, in_order(survey.readings_at(one.name)))
   }
 
   spec calendar = survey.own_calendar()
@@ -211,12 +220,12 @@ spec fn have_same_spans(some_spans: [StatedSpan], others: [StatedSpan]) -> Bool 
 proof fn each_row_is_kept(submitted: [Submitted], name: Str) {
   spec readings = readings_at(submitted, name)
   spec gaps = gaps_at(submitted, name)
-  claim have_same_spans(spans_of(in_order(readings), gaps), spans_at(submitted, name))
+  claim have_same_spans(spans_of(readings, gaps), spans_at(submitted, name))
 
   prove every one in submitted {
     if one.site == name {
       if one.level is some(level) {
-        in_order(readings).has(Reading { span: one.span, level })
+        readings.has(Reading { span: one.span, level })
       } else {
         gaps.has(one.span)
       }
@@ -224,9 +233,25 @@ proof fn each_row_is_kept(submitted: [Submitted], name: Str) {
   }
 }
 
-proof fn same_spans_same_periods(one: SiteReport, spans: [StatedSpan], others: [StatedSpan]) {
-  require have_same_spans(spans, others) and one.findings.runs_from_first_to_last(spans)
-  claim one.findings.runs_from_first_to_last(others)
+proof fn same_days(submitted: [Submitted], name: Str) {
+  spec kept = spans_of(readings_at(submitted, name), gaps_at(submitted, name))
+  claim are_within_max_days(kept) == are_within_max_days(spans_at(submitted, name))
+
+  each_row_is_kept(submitted, name)
+}
+
+proof fn same_periods(submitted: [Submitted], one: SiteReport, sorted: [Reading]) {
+  spec readings = readings_at(submitted, one.name)
+  spec gaps = gaps_at(submitted, one.name)
+
+  require is_permutation(sorted, readings)
+  require one.findings.runs_from_first_to_last(spans_of(sorted, gaps))
+
+  claim one.findings.runs_from_first_to_last(spans_at(submitted, one.name))
+
+  each_row_is_kept(submitted, one.name)
+  prove have_same_spans(spans_of(sorted, gaps), spans_of(readings, gaps))
+  prove have_same_spans(spans_of(sorted, gaps), spans_at(submitted, one.name))
 }
 
 proof fn kinds_follow_the_plan(

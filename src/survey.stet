@@ -3,9 +3,10 @@
 import ./assessment { Coverage, Limits }
 import ./calendar { Calendar, Extension, YearUsage }
 import ./hours { Hours }
-import ./local_time { StatedSpan, Time }
+import ./local_time { StatedSpan, Time, seconds_per_day }
 import ./series { Reading, Series, in_order, times_measured }
-import ./site { Findings, spans_of }
+import ./site { Findings, are_within_max_days, is_extent_of, spans_of }
+import ./timetable { max_days }
 
 pub data Plan {
   hours: Hours,
@@ -26,6 +27,7 @@ pub type Problem =
   | not_one_night(extension: Text)
   | unknown_site(site: Text)
   | measured_twice(site: Text, at: Time)
+  | too_many_days(site: Text, start: Time, end: Time)
 
 pub Problem is Shown {
   fn text(self) -> Text {
@@ -37,6 +39,9 @@ pub Problem is Shown {
         "the extension \"{extension}\" must have hours in exactly one night"
       :unknown_site(name) => "the site \"{name}\" isn't in the plan"
       :measured_twice(name, at) => "two readings at \"{name}\" both cover {local_time.format(at)}"
+      :too_many_days(name, start, end) =>
+        "the rows at \"{name}\" span more than {max_days.with_commas()} days, "
+          + "from {local_time.format(start)} to {local_time.format(end)}"
     }
   }
 }
@@ -75,7 +80,8 @@ pub fn Survey.new(plan: Plan) -> Survey fails Problem {
   Survey { calendar, min_coverage: plan.min_coverage, sites }
 }
 
-// Readings may be added in any order, so it's `report` that refuses any that overlap.
+// Readings may be added in any order, so it's `report` that refuses any that overlap, or that span
+// too many days.
 pub fn Survey.add(edit self, site_name: Str, reading: Reading) fails Problem {
   claim terminates
   claim never panics
@@ -136,17 +142,24 @@ pub fn Survey.report(self) -> Report fails Problem {
   claim terminates
   claim never panics except [decibels.energy_average]
 
-  // It's refused just if a second was measured twice at one site, and the failure says where.
+  // It's refused just if a site's rows span too many days or measure a second twice, and the
+  // failure says where.
   claim if succeeds {
     every _, entry in @sites {
-      every second: Int { times_measured(entry.readings, second) <= 1 }
+      are_within_max_days(spans_of(entry.readings, entry.gaps))
+        and every second: Int { times_measured(entry.readings, second) <= 1 }
     }
   }
 
   claim if fails problem {
-    problem is :measured_twice(name, at)
-      and @sites.get(name) is some(entry)
-      and times_measured(entry.readings, at) >= 2
+    match problem {
+      :measured_twice(name, at) => times_measured(@readings_at(name), at) >= 2
+      :too_many_days(name, start, end) => {
+        spans = spans_of(@readings_at(name), @gaps_at(name))
+        is_extent_of(spans, start, end) and not are_within_max_days(spans)
+      }
+      else => false
+    }
   }
 
   claim if succeeds { result.sites.map(one => one.name) == @sites.keys() }
@@ -155,6 +168,14 @@ pub fn Survey.report(self) -> Report fails Problem {
   }
 
   claim if succeeds { @calendar.is_usage(result.years) }
+
+  // This has a loop of its own, so that a mistyped year is refused before any site is worked on.
+  for name, entry in @sites {
+    extent = site.extent_of(entry.readings, entry.gaps) else continue
+    if extent.seconds() > max_days * seconds_per_day {
+      fail :too_many_days(name, extent.start, extent.end)
+    }
+  }
 
   var sites = List<SiteReport>()
   for name, entry in @sites {

@@ -63,6 +63,41 @@ test "a gap needs a site in the plan, and adds periods to that site alone" {
     == [[(:extension, none, none)], []]
 }
 
+test "the limit on days is for each site, and a refusal has its earliest start and latest end" {
+  var survey = Survey(plan())
+  survey.add("Park", late_reading())
+  survey.add("Hospital", Reading {
+    span: span_of("2062-09-25 22:00", "2062-09-25 23:00"),
+    level: 48,
+  })
+
+  expect survey.report().sites.map(one => one.findings.periods.size) == [1, 1]
+
+  survey.add_gap("Hospital", late_reading().span)
+  survey.add_gap("Hospital", span_of("2062-09-24 22:00", "2062-09-27 22:00"))
+  survey.add_gap("Hospital", span_of("2026-09-19 22:00", "2026-09-19 23:00"))
+  _ = survey.report() catch problem {
+    expect problem
+      == :too_many_days("Hospital", time_at("2026-09-19 22:00"), time_at("2062-09-27 22:00"))
+    return
+  }
+
+  panic("the rows were accepted")
+}
+
+test "one row that lasts too many days is refused, whatever it overlaps" {
+  span = span_of("0001-01-01 00:00", "9998-12-31 24:00")
+  var survey = Survey(plan())
+  survey.add("Park", late_reading())
+  if each(true, false) {
+    survey.add_gap("Park", span)
+  } else {
+    survey.add("Park", Reading { span, level: 48 })
+  }
+
+  expect survey.report() fails :too_many_days("Park", _, _)
+}
+
 test "a reading needs a site in the plan, and seconds of its own" {
   var survey = Survey(plan())
   expect survey.add("Beach", late_reading()) fails :unknown_site("Beach")

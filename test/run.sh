@@ -43,6 +43,14 @@ expect_text out 'Extensions in 2026: 1 of 15 used'
 expect_exit 1 "$PROGRAM" plan.json readings.csv readings.csv
 expect_text err 'two readings at "Park" both cover 2026-09-25 22:00'
 
+# The longest span that's allowed, and the longest that can be written.
+printf 'site,start,seconds,level\nPark,2026-09-25 22:00,316224000,50\n' > decade.csv
+expect_exit 0 "$PROGRAM" plan.json decade.csv
+expect_text out '50.0 dB in 5270400.00 measured minutes'
+printf 'site,start,seconds,level\nPark,0001-01-01 00:00,1,\nPark,9998-12-31 23:59,60,50\n' > ages.csv
+expect_exit 1 "$PROGRAM" plan.json ages.csv
+expect_text err 'more than 3,660 days, from 0001-01-01 00:00 to 9999-01-01 00:00'
+
 expect_exit 2 "$PROGRAM" plan.json missing
 expect_text err 'no such file or folder'
 

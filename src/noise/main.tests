@@ -79,7 +79,6 @@ test "damaged input gives either a whole report or a message" (
   position: u16,
   new_byte: u8?,
 ) with scenarios {
-  set_time_limit(120s)  // A damaged year can put millions of periods between two readings.
   var input = if is_plan { copy example_plan } else { copy example_readings }
   index = Int(position) % input.size
   if new_byte is some(byte) { input[index] = byte } else { input.truncate(index) }
@@ -103,11 +102,11 @@ test "a reader that goes away ends the tool with 141" with scenarios {
   })
 }
 
-test "a mistyped year shows as one long gap" with scenarios {
+test "a mistyped year that is within the limit shows as one long gap" with scenarios {
   with_tool(() => {
-    write_file("more.csv", header + "KEM Hospital,2062-09-25 22:00,60,50")
+    write_file("more.csv", header + "KEM Hospital,2029-09-25 22:00,60,50")
     ran = run_command("plan.json readings.csv more.csv")
-    expect ran.stdout.contains("periods  2026-09-26 06:00  2062-09-25 22:00")
+    expect ran.stdout.contains("periods  2026-09-26 06:00  2029-09-25 22:00")
     expect ran.stdout.lines().size == example_report.utf8_lossy().lines().size + 2
   })
 }
