@@ -38,7 +38,7 @@ None.
 - An extension is used when it's granted, whether or not anyone measured that night.
 - An extension must have hours in exactly one night.
 - A zone's extensions that overlap or touch make one period.
-- The night before an extension and the night after it are two periods, each averaged and judged by itself.
+- The parts of a night on either side of an extension are two periods, each averaged and judged by itself.
 - A site's periods run from its earliest row to its latest, gap rows included. A row's end is not one of
   its seconds. A run of unmeasured periods is printed as one row.
 - A site with only gap rows has its "no readings" line and then its table. One with no rows has just the line.
