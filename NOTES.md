@@ -13,7 +13,10 @@ None.
 7. Any other period is judged against its own zone's limit for those hours.
 8. Every row of my file is either read or refused. None is dropped silently, except a blank one.
 9. Every period in which I reported a reading or a gap is in the report.
-10. A gap row never changes a level, the measured time, the minutes above or a verdict.
+10. A gap row never changes a level, the measured time, the minutes above, a verdict or an episode.
+11. Every loud second is in exactly one episode. So a period's episodes, short ones included, add up to
+    its time above the limit in the report.
+12. An episode never includes a second that nobody measured, or one from another period.
 
 ## Other rules that a user would notice
 - A boundary's own second belongs to the period that starts there.
@@ -47,3 +50,11 @@ None.
 - A CR by itself counts as a line break, in a cell or in a site's name. A quote that's never closed is
   refused as a line break is, and both come before any other mistake in the file.
 - Times are whole seconds in the years 1 to 9998, on a clock that has no summer time.
+- A dip may be made of several readings. Quiet seconds before an episode's first loud one, or after its
+  last, aren't part of it, however few they are.
+- Its dips can bring an episode's level down to the limit or below. It's still an episode.
+- Noise that runs over the end of a period is two episodes, and each is short or not by itself.
+- The short episodes' seconds are added up before they're rounded to minutes.
+- A mistake in the options is reported before any file is read.
+- The episodes' CSV has names exactly as the plan spells them, even one that a spreadsheet would take for
+  a formula. A zone's name with a line break is quoted too.
