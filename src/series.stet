@@ -67,9 +67,14 @@ pub spec fn times_measured(readings: [Reading], second: Int) -> Int {
 pub fn Series.cut(self, span: Span) -> List<Sound> {
   claim result == @readings.filter_map(reading => reading.part_in(span))
 
+  @reaching_into(span).filter_map(reading => reading.part_in(span))
+}
+
+// Returns the readings that have any seconds in the span. The first and last may stick out of it.
+pub fn Series.reaching_into(self, span: Span) -> [Reading] {
   first = @readings.partition_point(reading => reading.span.end <= span.start)
   past = @readings.partition_point(reading => reading.span.start < span.end)
-  @readings[first..past].filter_map(reading => reading.part_in(span))
+  @readings[first..past]
 }
 
 proof fn measured_once(readings: [Reading], second: Int) {
