@@ -1,11 +1,13 @@
 // Judges street noise against each zone's day, night and festival limits. This is all that callers
-// see. Make a Survey from a Plan, add the readings and the gaps, and ask for its Report.
+// see. Make a Survey from a Plan, add the readings and the gaps, and ask for its Report or its
+// episodes.
 pub module
 
 import csv
 import ./src/assessment
 import ./src/calendar
 import ./src/decibels
+import ./src/episode
 import ./src/hours
 import ./src/local_time
 import ./src/plan_file
@@ -37,6 +39,8 @@ pub type Kind = timetable.Kind
 pub type Verdict = assessment.Verdict
 pub type YearUsage = calendar.YearUsage
 pub type LateNight = calendar.LateNight
+pub type SiteEpisodes = survey.SiteEpisodes
+pub type Episode = episode.Episode
 
 // Levels and times.
 pub type Decibels = decibels.Decibels

@@ -47,3 +47,45 @@ test "a row that spells a site as an accepted plan does goes to that site" (draw
   expect measured.report().sites.map(one => (one.name, one.findings.measured_seconds()))
     == List.filled_by(names.size, index => (names[index], index + 1))
 }
+
+const example_plan: [u8] = embed "example/plan.json"
+
+fn time_at(text: Str) -> StatedTime { parse_time("2026-09-{text}") else panic("not a time") }
+
+fn span_of(start: Str, end: Str) -> StatedSpan { Span { start: time_at(start), end: time_at(end) } }
+
+fn drums_at_the_park() -> Survey {
+  var drums = Survey(parse_plan(example_plan.utf8_lossy()))
+  rows: List<(Str, Str, Level)> = [
+    ("25 23:59:30", "26 00:01", 70),
+    ("26 02:00", "26 02:00:30", 60),
+    ("26 02:00:30", "26 02:00:40", 44),
+    ("26 02:00:40", "26 02:01:05", 62),
+  ]
+  for (start, end, level) in rows {
+    drums.add("Shivaji Park", Reading { span: span_of(start, end), level })
+  }
+
+  drums
+}
+
+test "a caller chooses the dip, and gets each site's episodes, short ones included" {
+  sites = drums_at_the_park().episodes(dip: 10)
+  expect sites.map(one => (one.site.name, one.episodes.size))
+    == [("Lalbaug Market", 0), ("Shivaji Park", 3), ("KEM Hospital", 0)]
+
+  found = sites[1].episodes
+  expect found.map(one => (one.period.kind, one.span, one.limit, one.period_verdict)) == [
+    (:extension, span_of("25 23:59:30", "26 00:00"), 55, none),
+    (:night, span_of("26 00:00", "26 00:01"), 45, none),
+    (:night, span_of("26 02:00", "26 02:01:05"), 45, none),
+  ]
+  expect found.map(one => (one.level, one.loudest, one.loudest_at, one.seconds_above)) == [
+    (70, 70, time_at("25 23:59:30"), 30),
+    (70, 70, time_at("26 00:00"), 60),
+    (60.3, 62, time_at("26 02:00:40"), 55),
+  ]
+
+  expect drums_at_the_park().episodes() == sites
+  expect drums_at_the_park().episodes(dip: 9)[1].episodes.size == 4
+}

@@ -19,8 +19,15 @@ pub data Episode {
   period_verdict: Verdict?,
 }
 
-// Returns a period's episodes, earliest first. Each carries on through dips of up to `dip` seconds.
-pub fn find_in(series: Series, row: Assessment, dip: Size) -> List<Episode> {
+// Drums pause for about this many seconds.
+pub const default_dip = 10
+
+// Returns the periods' episodes, earliest first. `dip` is the longest that one carries on through.
+pub fn find(series: Series, rows: [Assessment], dip: Size) -> List<Episode> {
+  rows.flat_map(row => find_in(series, row, dip))
+}
+
+fn find_in(series: Series, row: Assessment, dip: Size) -> List<Episode> {
   loud_spans(series, row.period.span, row.limit, dip).map(span => describe(series, row, span))
 }
 

@@ -3,12 +3,13 @@
 import ./assessment { Assessment, Coverage, Limits }
 import ./calendar { Extension, LateNight, YearUsage }
 import ./decibels { Decibels, Level }
+import ./episode { Episode }
 import ./helpers { date, time_at }
 import ./hours { Hours }
 import ./local_time { Span }
 import ./series { Reading }
 import ./site { Findings }
-import ./survey { Plan, Report, SiteReport, Survey }
+import ./survey { Plan, SiteEpisodes, SiteReport, Survey }
 import ./timetable { Kind, Period }
 
 const slot_seconds = 1200
@@ -37,6 +38,7 @@ const night_dates: List<Text> = ["2026-12-30", "2026-12-31", "2027-01-01", "2027
 type Dawn = Int where 0 <= it <= 21
 type Dusk = Int where 60 <= it <= slots_per_day
 type Slots = Int where 1 <= it <= 40
+type Dip = Int where 0 <= it <= 20  // In slots.
 type Loudness = Int where 40 <= it <= 80
 type Zones = List<Zone> where 1 <= it.size <= 3
 
@@ -65,6 +67,7 @@ data World {
   declared: List<Declared>,
   measured: [List<Measured>; 4],  // Each site has its own.
   failed: List<Failed>,
+  dip: Dip,
 } where dusk < dawn + slots_per_day
 
 // These lay out the inputs, for both the model and the library.
@@ -185,6 +188,40 @@ fn World.judged(self, zone: Zone, run: [Int], levels: [Int]) -> Assessment {
   }
 }
 
+// Takes a period's loud slots in order, and starts a new episode unless just a dip lies between.
+fn World.expected_episodes(self, site: Site, row: Assessment) -> List<Episode> {
+  var heard = Map<Int, Int>(), groups = List<List<Int>>()
+  for one in @readings(site) {
+    for slot in one.start..one.end {
+      if not row.period.span.has(span(slot, slot + 1).start) { continue }
+      level = one.level else panic("a reading has a level")
+      heard[slot] = level
+      if Decibels(level) <= row.limit { continue }
+      carries_on = groups.last()?.last() is some(last)
+        and slot - last - 1 <= @dip
+        and every between in last..slot { heard.has(between) }
+      if not carries_on { groups.push([]) }
+      groups[groups.size - 1].push(slot)
+    }
+  }
+
+  groups.map(loud => {
+    levels = List.filled_by(loud[loud.size - 1] + 1 - loud[0], index => heard[loud[0] + index])
+    loudest = levels.max() else panic("it has a slot")
+    loudest_slot = loud.first_where(slot => heard[slot] == loudest) else panic("it's loud")
+    Episode {
+      span: span(loud[0], loud[0] + levels.size),
+      level: average(levels) else panic("it has a slot"),
+      loudest: Decibels(loudest),
+      loudest_at: span(loudest_slot, loudest_slot + 1).start,
+      seconds_above: loud.size * slot_seconds,
+      period: row.period,
+      limit: row.limit,
+      period_verdict: row.verdict,
+    }
+  })
+}
+
 fn World.expected_year(self, year: Int) -> YearUsage? {
   nights = [0, 1, 2, 3].filter(night => 2026 + night / 2 == year and @is_declared(night))
   if nights.is_empty() { return none }
@@ -232,7 +269,7 @@ fn World.plan(self) -> Plan {
   }
 }
 
-fn World.report(self) -> Report {
+fn World.survey(self) -> Survey {
   var survey = Survey(@plan())
   for one in Site.all.flat_map(site => @rows(site)).sorted_by(one => one.turn) {
     during = span(one.start, one.end)
@@ -242,13 +279,19 @@ fn World.report(self) -> Report {
     }
   }
 
-  survey.report()
+  survey
 }
 
 fn compare_with_model(world: World) {
-  report = world.report()
+  survey = world.survey()
+  report = survey.report()
   expect report.sites == Site.all.map(site => world.expected_site(site))
   expect report.years == [2026, 2027].filter_map(year => world.expected_year(year))
+  expect survey.episodes(world.dip * slot_seconds) == Site.all.map(site => {
+    expected = world.expected_site(site)
+    episodes = expected.findings.periods.flat_map(row => world.expected_episodes(site, row))
+    SiteEpisodes { site: expected, episodes }
+  })
 }
 
 test "a survey agrees with the model" (world: World) { compare_with_model(world) }
@@ -277,6 +320,7 @@ test "a busy survey agrees with the model, wherever its nights begin and end" {
       Failed { site: :park, start: 60, length: 30, turn: 90 },
       Failed { site: :park, start: 70, length: 5, turn: 255 },
     ],
+    dip: 7,
   })
 }
 

@@ -1,7 +1,8 @@
 // The heart of the library. Make a Survey from a Plan, add the readings and the gaps, and ask for
-// its Report.
+// its Report or its episodes.
 import ./assessment { Coverage, Limits }
 import ./calendar { Calendar, Extension, YearUsage }
+import ./episode { Episode, default_dip }
 import ./hours { Hours }
 import ./local_time { StatedSpan, Time, seconds_per_day }
 import ./series { Reading, Series, in_order, times_measured }
@@ -20,6 +21,9 @@ pub data Plan {
 pub data Report { sites: List<SiteReport>, years: List<YearUsage> }
 
 pub data SiteReport { name: Text, zone: Text, findings: Findings }
+
+// A site's part of the report, and all of its episodes, earliest first.
+pub data SiteEpisodes { site: SiteReport, episodes: List<Episode> }
 
 pub type Problem =
   | unknown_zone(zone: Text, named_by: Text)
@@ -189,6 +193,19 @@ pub fn Survey.report(self) -> Report fails Problem {
   }
 
   Report { sites, years: @calendar.usage() }
+}
+
+// Finds every site's episodes, short ones included, in the plan's order. An episode carries on
+// through up to `dip` measured seconds that aren't loud. This refuses just what `report` does.
+pub fn Survey.episodes(self, dip: Size = default_dip) -> List<SiteEpisodes> fails Problem {
+  var sites = List<SiteEpisodes>()
+  for one in take @report().sites {
+    series = Series(@sites[one.name].readings) catch _ { panic("the report refuses overlaps") }
+    episodes = episode.find(series, one.findings.periods, dip)
+    sites.push(SiteEpisodes { site: one, episodes })
+  }
+
+  sites
 }
 
 // Every zone that's named has limits, and each extension has a zone and exactly one night.

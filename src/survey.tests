@@ -105,3 +105,21 @@ test "a reading needs a site in the plan, and seconds of its own" {
   survey.add("Park", late_reading())
   expect survey.report() fails :measured_twice("Park", _)
 }
+
+test "the end of a period ends an episode, even if the next has the same limit" {
+  var survey = Survey(plan())
+  survey.add("Park", Reading { span: span_of("2026-09-25 21:59", "2026-09-25 22:01"), level: 70 })
+  expect survey.episodes()[0].episodes.map(one => (one.period.kind, one.limit, one.span)) == [
+    (:day, 55, span_of("2026-09-25 21:59", "2026-09-25 22:00")),
+    (:extension, 55, span_of("2026-09-25 22:00", "2026-09-25 22:01")),
+  ]
+}
+
+test "episodes are refused for the report's reasons" {
+  var survey = Survey(plan())
+  survey.add("Park", late_reading())
+  survey.add("Park", late_reading())
+  expect survey.episodes() fails :measured_twice("Park", _)
+  survey.add_gap("Hospital", span_of("2026-09-25 22:00", "2062-09-25 22:00"))
+  expect survey.episodes() fails :too_many_days("Hospital", _, _)
+}
