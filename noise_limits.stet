@@ -8,6 +8,7 @@ import ./src/assessment
 import ./src/calendar
 import ./src/decibels
 import ./src/episode
+import ./src/episodes_text
 import ./src/hours
 import ./src/local_time
 import ./src/plan_file
@@ -28,6 +29,10 @@ pub type Limits = assessment.Limits
 pub type Coverage = assessment.Coverage
 pub type Extension = calendar.Extension
 pub type Reading = series.Reading
+
+// The seconds that `Survey.episodes` and `format_episodes` go by, unless they're given others.
+pub const default_dip = episode.default_dip
+pub const default_shortest = episodes_text.default_shortest
 
 // What a caller gets.
 pub type Report = survey.Report
@@ -73,3 +78,8 @@ pub fn parse_readings(text: Str) -> List<Entry>
 }
 
 pub fn format_report(report: Report) -> Text { report_text.write(report) }
+
+// An episode with fewer than `shortest` loud seconds is counted, and not listed.
+pub fn format_episodes(sites: [SiteEpisodes], shortest: Size = default_shortest) -> Text {
+  episodes_text.write(sites, shortest)
+}

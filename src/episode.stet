@@ -19,6 +19,8 @@ pub data Episode {
   period_verdict: Verdict?,
 }
 
+pub fn Episode.is_short(self, shortest: Size) -> Bool { @seconds_above < shortest }
+
 // Drums pause for about this many seconds.
 pub const default_dip = 10
 

@@ -6,7 +6,7 @@ import ./calendar { YearUsage }
 import ./local_time
 import ./survey { Report, SiteReport }
 
-type Minutes = Decimal(2)
+pub type Minutes = Decimal(2)
 
 const headings: List<Text> = [
   "Period", "From", "Until", "Measured", "Level", "Limit", "Minutes above", "Verdict",
@@ -21,6 +21,10 @@ pub fn write(report: Report) -> Text {
 }
 
 fn site_section(site: SiteReport) -> Text {
+  first_line(site) + periods_table(site.findings.periods)
+}
+
+pub fn first_line(site: SiteReport) -> Text {
   title = printf.replace_control_chars("{site.name} ({site.zone})")
   findings = site.findings
   summary = if findings.level is some(level) {
@@ -30,7 +34,7 @@ fn site_section(site: SiteReport) -> Text {
     "no readings"
   }
 
-  "{title}: {summary}\n" + periods_table(findings.periods)
+  "{title}: {summary}\n"
 }
 
 fn periods_table(periods: [Assessment]) -> Text {
@@ -69,14 +73,14 @@ fn gap_row(run: [Assessment]) -> List<Text> {
   ["{run.size} periods", start, end, "0%", "-", "-", "-", verdict_text(none)]
 }
 
-table verdict_text(verdict: Verdict?) -> Str {
+pub table verdict_text(verdict: Verdict?) -> Str {
   some(:within) => "within"
   some(:over)   => "OVER"
   none          => "too little data"
 }
 
 // With two places, even one second shows.
-fn minutes(seconds: Int) -> Minutes { Minutes(seconds).div(60, :half_up) }
+pub fn minutes(seconds: Int) -> Minutes { Minutes(seconds).div(60, :half_up) }
 
 fn year_section(usage: YearUsage) -> Text {
   rows: List<List<Text>> = usage.nights.map(night => [

@@ -1,20 +1,28 @@
-// noise PLAN READINGS...
+// noise [--episodes [--dip SECONDS] [--shortest SECONDS]] PLAN READINGS...
 //
 // The command that drives the library. It's the only module that reads files or prints.
 import cli
 import io
-import noise_limits { Entry, Survey }
+import noise_limits { Entry, Survey, default_dip, default_shortest }
 import system
 
 // Judges sound readings against each zone's day, night and festival limits.
 data Options {
-  plan: cli.File,   // a JSON file of zones, limits, sites and extensions
-  readings: Files,  // CSV files with the columns site, start, seconds and level
+  plan: cli.File,      // a JSON file of zones, limits, sites and extensions
+  readings: Files,     // CSV files with the columns site, start, seconds and level
+  episodes: Bool,      // list each site's noisy episodes, in place of the report
+  dip: Seconds?,       // the longest quiet stretch that an episode carries on through (default: 10)
+  shortest: Seconds?,  // the fewest loud seconds that a listed episode has (default: 60)
 }
+  where episodes or dip is none, "--dip needs --episodes",
+    episodes or shortest is none, "--shortest needs --episodes"
 
 type Files = List<cli.File> where it.size > 0
+type Seconds = Int where 0 <= it <= 86_400
 
-Options is cli.Cli { plan as "PLAN", readings as "READINGS" }
+Options is cli.Cli {
+  plan as "PLAN", readings as "READINGS", dip as "--dip SECONDS", shortest as "--shortest SECONDS"
+}
 
 // The ways that a run can fail. Each one holds the message for the user.
 type Failure = invalid_input(Text) | read_failed(Text) | write_failed(Text)
@@ -45,11 +53,17 @@ fn add_entry(edit survey: Survey, entry: Entry) {
   }
 }
 
+fn output(survey: Survey, options: Options) -> Text {
+  if not options.episodes { return noise_limits.format_report(survey.report()) }
+  sites = survey.episodes(options.dip else default_dip)
+  noise_limits.format_episodes(sites, options.shortest else default_shortest)
+}
+
 fn run(options: Options) {
   var survey = start_survey(options.plan)
   for file in options.readings { add_readings(edit survey, file) }
-  report = survey.report() catch e { fail Failure.invalid_input("{e}") }
-  io.with_stdout(printer => printer(noise_limits.format_report(report))) catch e {
+  text = output(survey, options) catch e { fail Failure.invalid_input("{e}") }
+  io.with_stdout(printer => printer(text)) catch e {
     fail Failure.write_failed("the output is incomplete: {e.text()}")
   }
 }

@@ -4,6 +4,7 @@ import server/scenarios { CommandResult, run_command, start_command, write_file 
 const example_plan: [u8] = embed "../../example/plan.json"
 const example_readings: [u8] = embed "../../example/readings.csv"
 const example_report: [u8] = embed "../../example/report.txt"
+const example_episodes: [u8] = embed "../../example/episodes.txt"
 
 const header = "site,start,seconds,level\n"
 
@@ -277,4 +278,137 @@ test "a site's rows are refused if they span any more, in one file or two" with 
       "the rows at \"KEM Hospital\" span more than 3,660 days, from 2026-09-25 22:00 to {end}",
     )
   })
+}
+
+test "the example gives its episodes" with scenarios {
+  with_tool(() => {
+    expect run_command("--episodes plan.json readings.csv")
+      == CommandResult { stdout: example_episodes.utf8_lossy() }
+  })
+}
+
+// Returns all that `--episodes` prints for these rows.
+fn episodes_of(rows: Str, options: Str = "") -> Text {
+  write_file("readings.csv", header + rows)
+  ran = run_command("plan.json readings.csv --episodes {options}".trim())
+  expect ran.exit_code == 0 and ran.stderr.is_empty()
+  ran.stdout
+}
+
+const no_market = "Lalbaug Market (commercial): no readings\n\n"
+const no_market_or_park = no_market + "Shivaji Park (residential): no readings\n\n"
+
+const pausing_drums = """
+  KEM Hospital,2026-09-25 23:00,60,70
+  KEM Hospital,2026-09-25 23:01,10,40
+  KEM Hospital,2026-09-25 23:01:10,120,80
+  KEM Hospital,2026-09-25 23:03:10,11,35
+  KEM Hospital,2026-09-25 23:03:21,60,80
+  KEM Hospital,2026-09-25 23:04:21,5,35
+  """
+
+test "an episode carries on through a dip of up to 10 seconds, or as --dip says" with scenarios {
+  rows = each(Text(pausing_drums), pausing_drums.lines().reversed().join("\n"))
+  top = no_market_or_park
+    + "KEM Hospital (silence): 78.4 dB in 4.43 measured minutes, 4.00 of them above the limit\n"
+  with_tool(() => {
+    expect episodes_of(rows) == top + """
+      Period  From                 Until                Level  Loudest  Loudest at           Limit  Minutes above  Period's verdict
+      night   2026-09-25 23:00     2026-09-25 23:03:10   78.2     80.0  2026-09-25 23:01:10   40.0           3.00  too little data
+      night   2026-09-25 23:03:21  2026-09-25 23:04:21   80.0     80.0  2026-09-25 23:03:21   40.0           1.00  too little data
+
+      """
+    expect episodes_of(rows, "--dip 11") == top + """
+      Period  From              Until                Level  Loudest  Loudest at           Limit  Minutes above  Period's verdict
+      night   2026-09-25 23:00  2026-09-25 23:04:21   78.5     80.0  2026-09-25 23:01:10   40.0           4.00  too little data
+
+      """
+    expect episodes_of(rows, "--dip 0") == top + """
+      Period  From                 Until                Level  Loudest  Loudest at           Limit  Minutes above  Period's verdict
+      night   2026-09-25 23:00     2026-09-25 23:01      70.0     70.0  2026-09-25 23:00      40.0           1.00  too little data
+      night   2026-09-25 23:01:10  2026-09-25 23:03:10   80.0     80.0  2026-09-25 23:01:10   40.0           2.00  too little data
+      night   2026-09-25 23:03:21  2026-09-25 23:04:21   80.0     80.0  2026-09-25 23:03:21   40.0           1.00  too little data
+
+      """
+  })
+}
+
+test "an unmeasured second ends an episode, and a gap row over a reading doesn't" with scenarios {
+  rows = """
+    KEM Hospital,2026-09-25 23:00,120,70
+    KEM Hospital,2026-09-25 23:00:30,10,
+    KEM Hospital,2026-09-25 23:02:01,120,70
+    """
+  options = each("", "--dip 0", "--dip 86400")
+  with_tool(() => {
+    expect episodes_of(rows, options) == no_market_or_park + """
+      KEM Hospital (silence): 70.0 dB in 4.00 measured minutes, 4.00 of them above the limit
+      Period  From                 Until                Level  Loudest  Loudest at           Limit  Minutes above  Period's verdict
+      night   2026-09-25 23:00     2026-09-25 23:02      70.0     70.0  2026-09-25 23:00      40.0           2.00  too little data
+      night   2026-09-25 23:02:01  2026-09-25 23:04:01   70.0     70.0  2026-09-25 23:02:01   40.0           2.00  too little data
+
+      """
+  })
+}
+
+const around_midnight = """
+  Shivaji Park,2026-09-25 23:59:30,90,70
+  Shivaji Park,2026-09-26 02:00,30,60
+  Shivaji Park,2026-09-26 02:00:30,10,44
+  Shivaji Park,2026-09-26 02:00:40,25,62
+  """
+
+test "episodes with fewer than 60 loud seconds, or --shortest, are only counted" with scenarios {
+  top = no_market
+    + "Shivaji Park (residential): 68.0 dB in 2.58 measured minutes, 2.42 of them above the limit\n"
+  bottom = "\n\nKEM Hospital (silence): no readings\n"
+  with_tool(() => {
+    expect episodes_of(around_midnight)
+      == top
+        + """
+          Period  From              Until             Level  Loudest  Loudest at        Limit  Minutes above  Period's verdict
+          night   2026-09-26 00:00  2026-09-26 00:01   70.0     70.0  2026-09-26 00:00   45.0           1.00  too little data
+          Short episodes not listed: 2, with 1.42 minutes above
+          """
+        + bottom
+    expect episodes_of(around_midnight, "--shortest 30")
+      == top
+        + """
+          Period     From                 Until                Level  Loudest  Loudest at           Limit  Minutes above  Period's verdict
+          extension  2026-09-25 23:59:30  2026-09-26 00:00      70.0     70.0  2026-09-25 23:59:30   55.0           0.50  too little data
+          night      2026-09-26 00:00     2026-09-26 00:01      70.0     70.0  2026-09-26 00:00      45.0           1.00  too little data
+          night      2026-09-26 02:00     2026-09-26 02:01:05   60.3     62.0  2026-09-26 02:00:40   45.0           0.92  too little data
+          """
+        + bottom
+    expect episodes_of(around_midnight, "--shortest 61")
+      == top + "Short episodes not listed: 3, with 2.42 minutes above" + bottom
+  })
+}
+
+const nothing_loud = "KEM Hospital,2026-09-25 22:00,28800,40\n" + failed_extension
+
+test "a site with no episodes has just its first line" with scenarios {
+  with_tool(() => {
+    expect episodes_of(nothing_loud)
+      == no_market_or_park
+        + "KEM Hospital (silence): 40.0 dB in 480.00 measured minutes, 0.00 of them above the limit\n"
+  })
+}
+
+fn expect_wrong_option(options: Str, name: Str) {
+  with_tool(() => {
+    ran = run_command("plan.json readings.csv {options}")
+    expect ran.exit_code == 2 and ran.stdout.is_empty() and ran.stderr.lines()[0].contains(name)
+  })
+}
+
+test "--dip and --shortest take only whole numbers from 0 to 86400" with scenarios {
+  name = each("--dip", "--shortest")
+  value = each("-1", "1.5", "86401", "ten", "10s", "1e3", "99999999999999999999", "")
+  expect_wrong_option("--episodes {name} {value}".trim(), name)
+}
+
+test "an option for episodes needs --episodes, even with its default value" with scenarios {
+  (name, value) = each(("--dip", " 10"), ("--shortest", " 60"))
+  expect_wrong_option(name + value, name)
 }
