@@ -8,6 +8,7 @@ import ./src/assessment
 import ./src/calendar
 import ./src/decibels
 import ./src/episode
+import ./src/episodes_csv
 import ./src/episodes_text
 import ./src/hours
 import ./src/local_time
@@ -83,3 +84,6 @@ pub fn format_report(report: Report) -> Text { report_text.write(report) }
 pub fn format_episodes(sites: [SiteEpisodes], shortest: Size = default_shortest) -> Text {
   episodes_text.write(sites, shortest)
 }
+
+// Writes a header, and a row for every episode, short or not.
+pub fn format_episodes_csv(sites: [SiteEpisodes]) -> Text { episodes_csv.write(sites) }

@@ -89,3 +89,11 @@ test "a caller chooses the dip, and gets each site's episodes, short ones includ
   expect drums_at_the_park().episodes() == sites
   expect drums_at_the_park().episodes(dip: 9)[1].episodes.size == 4
 }
+
+test "a caller can write the episodes in both forms" {
+  sites = drums_at_the_park().episodes()
+  expect format_episodes(sites).contains("Short episodes not listed: 2, with 1.42 minutes above")
+  expect not format_episodes(sites, shortest: 0).contains("Short episodes")
+  expect format_episodes_csv(sites).lines().map(line => line.cut(',').0)
+    == ["site", "Shivaji Park", "Shivaji Park", "Shivaji Park"]
+}

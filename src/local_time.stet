@@ -65,7 +65,14 @@ pub fn parse(text: Str) -> StatedTime? {
 
 // Writes a time as `parse` reads it, leaving out the seconds when they are zero.
 pub fn format(at: Time) -> Text {
+  if at.floor_mod(60) == 0 { format_minute(at) } else { format_with_seconds(at) }
+}
+
+pub fn format_with_seconds(at: Time) -> Text {
+  "{format_minute(at)}:{at.floor_mod(60).zero_pad(2)}"
+}
+
+fn format_minute(at: Time) -> Text {
   clock = at.floor_mod(seconds_per_day)
-  text = "{date_of(at)} {(clock / 3600).zero_pad(2)}:{(clock / 60 % 60).zero_pad(2)}"
-  if clock % 60 == 0 { text } else { "{text}:{(clock % 60).zero_pad(2)}" }
+  "{date_of(at)} {(clock / 3600).zero_pad(2)}:{(clock / 60 % 60).zero_pad(2)}"
 }

@@ -1,4 +1,4 @@
-// noise [--episodes [--dip SECONDS] [--shortest SECONDS]] PLAN READINGS...
+// noise [--episodes [--dip SECONDS] [--shortest SECONDS | --csv]] PLAN READINGS...
 //
 // The command that drives the library. It's the only module that reads files or prints.
 import cli
@@ -13,9 +13,12 @@ data Options {
   episodes: Bool,      // list each site's noisy episodes, in place of the report
   dip: Seconds?,       // the longest quiet stretch that an episode carries on through (default: 10)
   shortest: Seconds?,  // the fewest loud seconds that a listed episode has (default: 60)
+  csv: Bool,           // write every episode as CSV, for a spreadsheet
 }
   where episodes or dip is none, "--dip needs --episodes",
-    episodes or shortest is none, "--shortest needs --episodes"
+    episodes or shortest is none, "--shortest needs --episodes",
+    episodes or not csv, "--csv needs --episodes",
+    not csv or shortest is none, "--shortest can't be used with --csv, which has every episode"
 
 type Files = List<cli.File> where it.size > 0
 type Seconds = Int where 0 <= it <= 86_400
@@ -56,6 +59,7 @@ fn add_entry(edit survey: Survey, entry: Entry) {
 fn output(survey: Survey, options: Options) -> Text {
   if not options.episodes { return noise_limits.format_report(survey.report()) }
   sites = survey.episodes(options.dip else default_dip)
+  if options.csv { return noise_limits.format_episodes_csv(sites) }
   noise_limits.format_episodes(sites, options.shortest else default_shortest)
 }
 

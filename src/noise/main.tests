@@ -385,13 +385,31 @@ test "episodes with fewer than 60 loud seconds, or --shortest, are only counted"
   })
 }
 
+const csv_header =
+  "site,zone,period,from,until,level,loudest,loudest_at,limit,seconds_above,period_verdict\n"
+
+test "--csv has every episode, and quotes a name that needs it" with scenarios {
+  (in_plan, cell) =
+    each((`"Shivaji Park"`, "Shivaji Park"), (`"Park, \"north\" gate"`, `"Park, ""north"" gate"`))
+  with_tool(() => {
+    write_file("plan.json", example_plan.replace(`"Shivaji Park"`, in_plan))
+    expect episodes_of(around_midnight.replace("Shivaji Park", cell), "--csv") == csv_header + """
+      {cell},residential,extension,2026-09-25 23:59:30,2026-09-26 00:00:00,70.0,70.0,2026-09-25 23:59:30,55.0,30,too little data
+      {cell},residential,night,2026-09-26 00:00:00,2026-09-26 00:01:00,70.0,70.0,2026-09-26 00:00:00,45.0,60,too little data
+      {cell},residential,night,2026-09-26 02:00:00,2026-09-26 02:01:05,60.3,62.0,2026-09-26 02:00:40,45.0,55,too little data
+
+      """
+  })
+}
+
 const nothing_loud = "KEM Hospital,2026-09-25 22:00,28800,40\n" + failed_extension
 
-test "a site with no episodes has just its first line" with scenarios {
+test "a site with no episodes has just its first line, and no rows of CSV" with scenarios {
   with_tool(() => {
     expect episodes_of(nothing_loud)
       == no_market_or_park
         + "KEM Hospital (silence): 40.0 dB in 480.00 measured minutes, 0.00 of them above the limit\n"
+    expect episodes_of(nothing_loud, "--csv") == csv_header
   })
 }
 
@@ -409,6 +427,22 @@ test "--dip and --shortest take only whole numbers from 0 to 86400" with scenari
 }
 
 test "an option for episodes needs --episodes, even with its default value" with scenarios {
-  (name, value) = each(("--dip", " 10"), ("--shortest", " 60"))
+  (name, value) = each(("--dip", " 10"), ("--shortest", " 60"), ("--csv", ""))
   expect_wrong_option(name + value, name)
+}
+
+test "--shortest is refused with --csv" with scenarios {
+  expect_wrong_option("--episodes --csv --shortest 30", "--shortest")
+}
+
+test "episodes are refused with the report's message, and nothing is printed" with scenarios {
+  options = each("--episodes", "--episodes --csv")
+  files = each("readings.csv readings.csv", "readings.csv juhu.csv", "readings.csv late.csv")
+  with_tool(() => {
+    write_file("juhu.csv", header + "Juhu,2026-09-25 22:00,60,50")
+    write_file("late.csv", header + "KEM Hospital,2062-09-25 22:00,60,50")
+    ran = run_command("{options} plan.json {files}")
+    expect ran.exit_code == 1 and ran.stdout.is_empty()
+    expect ran == run_command("plan.json {files}")
+  })
 }
