@@ -55,6 +55,7 @@ None.
 - Its dips can bring an episode's level down to the limit or below. It's still an episode.
 - Noise that runs over the end of a period is two episodes, and each is short or not by itself.
 - The short episodes' seconds are added up before they're rounded to minutes.
-- A mistake in the options is reported before any file is read.
+- A mistake in the options is reported before any file is read. If an option is repeated, each value
+  is checked and the last one counts.
 - The episodes' CSV has names exactly as the plan spells them, even one that a spreadsheet would take for
   a formula. A zone's name with a line break is quoted too.

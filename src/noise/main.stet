@@ -8,20 +8,23 @@ import system
 
 // Judges sound readings against each zone's day, night and festival limits.
 data Options {
-  plan: cli.File,      // a JSON file of zones, limits, sites and extensions
-  readings: Files,     // CSV files with the columns site, start, seconds and level
-  episodes: Bool,      // list each site's noisy episodes, in place of the report
-  dip: Seconds?,       // the longest quiet stretch that an episode carries on through (default: 10)
-  shortest: Seconds?,  // the fewest loud seconds that a listed episode has (default: 60)
-  csv: Bool,           // write every episode as CSV, for a spreadsheet
+  plan: cli.File,   // a JSON file of zones, limits, sites and extensions
+  readings: Files,  // CSV files with the columns site, start, seconds and level
+  episodes: Bool,   // list each site's noisy episodes, in place of the report
+  dip: Uses,        // the longest pause within an episode, 10 by default
+  shortest: Uses,   // the fewest loud seconds of a listed episode, 60 by default
+  csv: Bool,        // write every episode as CSV, for a spreadsheet
 }
-  where episodes or dip is none, "--dip needs --episodes",
-    episodes or shortest is none, "--shortest needs --episodes",
+  where episodes or dip.is_empty(), "--dip needs --episodes",
+    episodes or shortest.is_empty(), "--shortest needs --episodes",
     episodes or not csv, "--csv needs --episodes",
-    not csv or shortest is none, "--shortest can't be used with --csv, which has every episode"
+    not csv or shortest.is_empty(), "--shortest can't be used with --csv, which has every episode"
 
 type Files = List<cli.File> where it.size > 0
 type Seconds = Int where 0 <= it <= 86_400
+
+// An option's last use counts. With `Seconds?`, a wrong value in an earlier one would be ignored.
+type Uses = List<Seconds>
 
 Options is cli.Cli {
   plan as "PLAN", readings as "READINGS", dip as "--dip SECONDS", shortest as "--shortest SECONDS"
@@ -58,9 +61,9 @@ fn add_entry(edit survey: Survey, entry: Entry) {
 
 fn output(survey: Survey, options: Options) -> Text {
   if not options.episodes { return noise_limits.format_report(survey.report()) }
-  sites = survey.episodes(options.dip else default_dip)
+  sites = survey.episodes(options.dip.last() else default_dip)
   if options.csv { return noise_limits.format_episodes_csv(sites) }
-  noise_limits.format_episodes(sites, options.shortest else default_shortest)
+  noise_limits.format_episodes(sites, options.shortest.last() else default_shortest)
 }
 
 fn run(options: Options) {

@@ -426,6 +426,16 @@ test "--dip and --shortest take only whole numbers from 0 to 86400" with scenari
   expect_wrong_option("--episodes {name} {value}".trim(), name)
 }
 
+test "an option's last value counts, and the others are checked too" with scenarios {
+  with_tool(() => {
+    expect episodes_of(pausing_drums, "--dip 0 --dip 11") == episodes_of(pausing_drums, "--dip 11")
+    expect run_command("plan.json readings.csv --episodes --dip 1.5 --dip 5")
+      == refused(2, "--dip has to be an integer (see --help)")
+    expect run_command("plan.json readings.csv --episodes --shortest -1 --shortest 5")
+      == refused(2, "--shortest must be 0 to 86400 (see --help)")
+  })
+}
+
 test "an option for episodes needs --episodes, even with its default value" with scenarios {
   (name, value) = each(("--dip", " 10"), ("--shortest", " 60"), ("--csv", ""))
   expect_wrong_option(name + value, name)
