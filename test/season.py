@@ -1,6 +1,7 @@
 #!/usr/bin/env python3
 """Runs a festival's worth of one-second readings, about two million, through the built program,
-and checks every row of the report against figures that are added up here, second by second."""
+and checks every row of the report, and every episode, against figures that are added up here,
+second by second."""
 import json
 import math
 import os
@@ -14,6 +15,7 @@ FIRST_DAY = datetime(2026, 9, 14)
 DAYS = 12
 DECLARED_DAYS = [1, 5, 7, 11]
 ALLOWED = 3
+DIP = 10
 ZONES = {"homes": {"day": 55, "night": 45}, "silence": {"day": 50, "night": 40}}
 
 
@@ -31,6 +33,33 @@ def periods(zone, day):
         yield "night", 22, 30, limits["night"]
 
 
+def average_of(levels):
+    energy = math.fsum(10 ** (level / 10) for level in levels)
+    return round(10 * math.log10(energy / len(levels)), 1)
+
+
+def loud_groups(heard, limit):
+    """Returns the loud seconds of each episode, given the level of each measured second."""
+    groups = []
+    for second in (second for second, level in heard.items() if level > limit):
+        between = range(groups[-1][-1] + 1, second) if groups else None
+        if groups and len(between) <= DIP and all(other in heard for other in between):
+            groups[-1].append(second)
+        else:
+            groups.append([second])
+    return groups
+
+
+def episode_cells(day, heard, loud, limit):
+    def at(second):
+        return FIRST_DAY + timedelta(days=day, seconds=second)
+
+    levels = [heard[second] for second in range(loud[0], loud[-1] + 1)]
+    loudest_at = loud[0] + levels.index(max(levels))
+    return (f"{at(loud[0])},{at(loud[-1] + 1)},{average_of(levels):.1f},{max(levels):.1f},"
+            f"{at(loudest_at)},{limit:.1f},{len(loud)}")
+
+
 plan = {
     "extensions_per_year": ALLOWED,
     "zones": ZONES,
@@ -42,26 +71,30 @@ plan = {
 }
 
 rng = random.Random(1)
-readings, expected = [], []
+readings, expected, expected_episodes = [], [], []
 for zone in ZONES:
     for day in range(DAYS):
         for kind, start, end, limit in periods(zone, day):
             seconds = range(start * 3600, end * 3600)
             share, typical = rng.choice([0.7, 0.9, 1, 1]), rng.randint(300, 550)
-            levels = []
+            heard = {}
             for second in seconds:
                 if rng.random() < share:
-                    levels.append((typical + rng.randint(-150, 150)) / 10)
+                    heard[second] = (typical + rng.randint(-150, 150)) / 10
                     at = FIRST_DAY + timedelta(days=day, seconds=second)
-                    readings.append(f"{zone},{at},1,{levels[-1]}\n")
+                    readings.append(f"{zone},{at},1,{heard[second]}\n")
 
-            energy = math.fsum(10 ** (level / 10) for level in levels)
-            average = round(10 * math.log10(energy / len(levels)), 1)
+            levels = list(heard.values())
+            average = average_of(levels)
             percent = len(levels) * 100 // len(seconds)
             minutes_above = sum(level > limit for level in levels) / 60
             verdict = "too little data" if percent < 75 else "OVER" if average > limit else "within"
             expected.append([kind, stamp(day, start), stamp(day, end), f"{percent}%",
                              f"{average:.1f}", f"{limit:.1f}", f"{minutes_above:.2f}", verdict])
+            expected_episodes += [
+                f"{zone},{zone},{kind},{episode_cells(day, heard, loud, limit)},{verdict}"
+                for loud in loud_groups(heard, limit)
+            ]
 
 rng.shuffle(readings)
 with tempfile.TemporaryDirectory() as scratch:
@@ -72,9 +105,15 @@ with tempfile.TemporaryDirectory() as scratch:
 
     command = [os.environ["PROGRAM"], "plan.json", "readings.csv"]
     report = subprocess.check_output(command, cwd=scratch, text=True)
+    episodes = subprocess.check_output(command + ["--episodes", "--csv"], cwd=scratch, text=True)
 
 rows = [re.split("  +", line) for line in report.splitlines() if "%" in line]
 assert len(rows) == len(expected), f"expected {len(expected)} rows, but got {len(rows)}"
 for row, wanted in zip(rows, expected):
     assert row == wanted, f"expected {wanted}, but got {row}"
 assert "Extensions in 2026: 3 of 3 used" in report
+
+rows = episodes.splitlines()[1:]
+assert len(rows) == len(expected_episodes), f"expected {len(expected_episodes)}, got {len(rows)}"
+for row, wanted in zip(rows, expected_episodes):
+    assert row == wanted, f"expected {wanted}, but got {row}"
