@@ -92,7 +92,7 @@ pub spec fn Limits.has_for(self, kind: Kind, limit: Level) -> Bool {
     or (kind == :extension and limit == @extension)
 }
 
-proof fn parts_add_up(readings: [Reading], span: Span, limit: Level) {
+pub proof fn parts_add_up(readings: [Reading], span: Span, limit: Level) {
   spec parts = readings.filter_map(reading => reading.part_in(span))
   claim parts.sum(sound => sound.seconds) == readings.sum(reading => seconds_in(reading, span))
   claim parts.sum(sound => if sound.level > limit { sound.seconds } else { 0 })
@@ -102,7 +102,7 @@ proof fn parts_add_up(readings: [Reading], span: Span, limit: Level) {
 }
 
 // Readings that don't overlap can't measure more of a span than has passed when the last one ends.
-proof fn fits_in_span(readings: [Reading], span: Span) {
+pub proof fn fits_in_span(readings: [Reading], span: Span) {
   require every later in 1..readings.size {
     readings[later - 1].span.end <= readings[later].span.start
   }

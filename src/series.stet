@@ -59,6 +59,14 @@ pub spec fn in_order(readings: [Reading]) -> [Reading] {
   readings.sorted_by(reading => reading.span.start)
 }
 
+pub spec fn is_measured(readings: [Reading], second: Int) -> Bool {
+  readings.any(reading => reading.span.has(second))
+}
+
+pub spec fn is_loud(readings: [Reading], limit: Level, second: Int) -> Bool {
+  readings.any(reading => reading.span.has(second) and reading.level > limit)
+}
+
 pub spec fn times_measured(readings: [Reading], second: Int) -> Int {
   readings.count(reading => reading.span.has(second))
 }
@@ -72,6 +80,12 @@ pub fn Series.cut(self, span: Span) -> List<Sound> {
 
 // Returns the readings that have any seconds in the span. The first and last may stick out of it.
 pub fn Series.reaching_into(self, span: Span) -> [Reading] {
+  claim every reading in result { @readings.has(reading) and seconds_in(reading, span) > 0 }
+  claim every reading in @readings { seconds_in(reading, span) == 0 or result.has(reading) }
+  claim every later in 0..result.size {
+    every earlier in 0..later { result[earlier].span.end <= result[later].span.start }
+  }
+
   first = @readings.partition_point(reading => reading.span.end <= span.start)
   past = @readings.partition_point(reading => reading.span.start < span.end)
   @readings[first..past]

@@ -2,7 +2,7 @@
 // its Report or its episodes.
 import ./assessment { Coverage, Limits }
 import ./calendar { Calendar, Extension, YearUsage }
-import ./episode { Episode, default_dip }
+import ./episode { Episode, are_site_episodes, default_dip }
 import ./hours { Hours }
 import ./local_time { StatedSpan, Time, seconds_per_day }
 import ./series { Reading, Series, in_order, times_measured }
@@ -198,8 +198,25 @@ pub fn Survey.report(self) -> Report fails Problem {
 // Finds every site's episodes, short ones included, in the plan's order. An episode carries on
 // through up to `dip` measured seconds that aren't loud. This refuses just what `report` does.
 pub fn Survey.episodes(self, dip: Size = default_dip) -> List<SiteEpisodes> fails Problem {
+  claim terminates
+  claim never panics except [decibels.energy_average]
+  claim succeeds == every _, entry in @sites {
+    are_within_max_days(spans_of(entry.readings, entry.gaps))
+      and every second: Int { times_measured(entry.readings, second) <= 1 }
+  }
+
+  claim if succeeds { result.map(found => found.site) == @report().sites }
+  claim if succeeds { result.map(found => found.site.name) == @sites.keys() }
+  claim if succeeds {
+    every found in result { @is_site_episodes(found, dip) }
+  }
+
+  report = @report()
   var sites = List<SiteEpisodes>()
-  for one in take @report().sites {
+  for index, one in report.sites {
+    invariant sites.map(found => found.site) == report.sites[..index]
+    invariant every found in sites { @is_site_episodes(found, dip) }
+
     series = Series(@sites[one.name].readings) catch _ { panic("the report refuses overlaps") }
     episodes = episode.find(series, one.findings.periods, dip)
     sites.push(SiteEpisodes { site: one, episodes })
@@ -253,4 +270,11 @@ internal spec fn Survey.is_site_report(self, report: SiteReport) -> Bool {
         and row.measures(readings)
         and row.is_judged_by(entry.limits, @min_coverage)
     }
+}
+
+// The episodes are those of the site's own readings, in the periods of its report.
+internal spec fn Survey.is_site_episodes(self, found: SiteEpisodes, dip: Int) -> Bool {
+  readings = in_order(@readings_at(found.site.name))
+  @is_site_report(found.site)
+    and are_site_episodes(found.episodes, found.site.findings.periods, readings, dip)
 }
