@@ -261,7 +261,7 @@ proof fn one_more_period(
   }
 }
 
-proof fn in_at_most_one(episodes: [Episode], second: Int) {
+pub proof fn in_at_most_one(episodes: [Episode], second: Int) {
   require are_in_order(episodes)
   claim episodes.count(one => one.span.has(second)) <= 1
 

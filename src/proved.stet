@@ -1,13 +1,14 @@
 // The spec's rules, claimed of a whole use of the library: make a Survey, add readings and gaps,
-// and ask for its report. These claims name only what a caller gives and gets. The command doesn't
-// use this.
+// and ask for its report or its episodes. These claims name only what a caller gives and gets. The
+// command doesn't use this.
 import time { Date }
 import ./calendar { Calendar, YearUsage }
 import ./decibels { Level }
+import ./episode { are_site_episodes, during }
 import ./local_time { StatedSpan }
-import ./series { Reading, in_order, seconds_in, times_measured }
+import ./series { Reading, in_order, is_loud, is_measured, seconds_in, times_measured }
 import ./site { are_within_max_days, spans_of }
-import ./survey { Plan, Report, SiteReport, Survey }
+import ./survey { Plan, Report, SiteEpisodes, SiteReport, Survey }
 import ./timetable { Period }
 import ./allowance
 
@@ -94,31 +95,7 @@ pub fn report_on(plan: Plan, submitted: [Submitted]) -> Report {
     every usage in result.years { refuses_only_when_used_up(usage) }
   }
 
-  var survey = Survey(plan)
-  for index, one in submitted {
-    invariant survey.follows(plan)
-    invariant every earlier in submitted[..index] { plan.sites.has(earlier.site) }
-    invariant every name, _ in plan.sites {
-      survey.readings_at(name) == readings_at(submitted[..index], name)
-    }
-
-    invariant every name, _ in plan.sites {
-      survey.gaps_at(name) == gaps_at(submitted[..index], name)
-    }
-
-    match one.level {
-      some(level) => survey.add(one.site, Reading { span: one.span, level })
-      none => survey.add_gap(one.site, one.span)
-    }
-  }
-
-  prove every name, _ in plan.sites {
-    are_within_max_days(spans_of(survey.readings_at(name), survey.gaps_at(name)))
-      == are_within_max_days(spans_at(submitted, name))
-  } by {
-    same_days(submitted, name)
-  }
-
+  survey = survey_of(plan, submitted)
   report = survey.report()
   prove every name, _ in plan.sites {
     are_within_max_days(spans_of(survey.readings_at(name), survey.gaps_at(name)))
@@ -154,6 +131,120 @@ pub fn report_on(plan: Plan, submitted: [Submitted]) -> Report {
   }
 
   report
+}
+
+// These are the harms that would sink a complaint, whatever the rule for joining loud seconds is.
+pub fn episodes_on(plan: Plan, submitted: [Submitted], dip: Size) -> List<SiteEpisodes> {
+  // Episodes are found for just the input that gets a report, and for every site.
+  claim succeeds == (plan.fits_together() and fit_plan(submitted, plan))
+  claim if succeeds { result.map(found => found.site.name) == plan.sites.keys() }
+
+  // No loud second is left out or sworn to twice.
+  claim if succeeds {
+    every found in result {
+      has_each_loud_second_once(found, readings_at(submitted, found.site.name))
+    }
+  }
+
+  // A complaint never disagrees with the report about a period's time above the limit.
+  claim if succeeds {
+    every found in result {
+      every row in found.site.findings.periods {
+        during(found.episodes, row.period).sum(one => one.seconds_above) == row.seconds_above
+      }
+    }
+  }
+
+  // No episode has a second that nobody measured at that site, or one from another period.
+  claim if succeeds {
+    every found in result {
+      has_only_own_seconds(found, readings_at(submitted, found.site.name))
+    }
+  }
+
+  survey = survey_of(plan, submitted)
+  sites = survey.episodes(dip)
+  prove every name, _ in plan.sites {
+    are_within_max_days(spans_of(survey.readings_at(name), survey.gaps_at(name)))
+  }
+
+  prove every found in sites {
+    plan.sites.has(found.site.name)
+      and survey.readings_at(found.site.name) == readings_at(submitted, found.site.name)
+  }
+
+  prove every found in sites {
+    readings = readings_at(submitted, found.site.name)
+    has_each_loud_second_once(found, readings) and has_only_own_seconds(found, readings)
+  } by {
+    no_second_is_wrong(
+      found,
+      readings_at(submitted, found.site.name),
+      in_order(survey.readings_at(found.site.name)),
+      dip,
+    )
+  }
+
+  sites
+}
+
+fn survey_of(plan: Plan, submitted: [Submitted]) -> Survey {
+  claim succeeds == (plan.fits_together() and submitted.all(one => plan.sites.has(one.site)))
+  claim if succeeds { result.follows(plan) }
+  claim if succeeds {
+    every name, _ in plan.sites {
+      result.readings_at(name) == readings_at(submitted, name)
+        and result.gaps_at(name) == gaps_at(submitted, name)
+        and are_within_max_days(spans_of(result.readings_at(name), result.gaps_at(name)))
+          == are_within_max_days(spans_at(submitted, name))
+    }
+  }
+
+  var survey = Survey(plan)
+  for index, one in submitted {
+    invariant survey.follows(plan)
+    invariant every earlier in submitted[..index] { plan.sites.has(earlier.site) }
+    invariant every name, _ in plan.sites {
+      survey.readings_at(name) == readings_at(submitted[..index], name)
+    }
+
+    invariant every name, _ in plan.sites {
+      survey.gaps_at(name) == gaps_at(submitted[..index], name)
+    }
+
+    match one.level {
+      some(level) => survey.add(one.site, Reading { span: one.span, level })
+      none => survey.add_gap(one.site, one.span)
+    }
+  }
+
+  prove every name, _ in plan.sites {
+    are_within_max_days(spans_of(survey.readings_at(name), survey.gaps_at(name)))
+      == are_within_max_days(spans_at(submitted, name))
+  } by {
+    same_days(submitted, name)
+  }
+
+  survey
+}
+
+pub spec fn has_each_loud_second_once(found: SiteEpisodes, readings: [Reading]) -> Bool {
+  every row in found.site.findings.periods {
+    every second in row.period.span.start..row.period.span.end {
+      if is_loud(readings, row.limit, second) {
+        found.episodes.count(one => one.span.has(second)) == 1
+      }
+    }
+  }
+}
+
+pub spec fn has_only_own_seconds(found: SiteEpisodes, readings: [Reading]) -> Bool {
+  every one in found.episodes {
+    found.site.findings.periods.any(row => row.period == one.period)
+      and every second in one.span.start..one.span.end {
+        is_measured(readings, second) and one.period.span.has(second)
+      }
+  }
 }
 
 pub spec fn has_right_kind(plan: Plan, report: Report, zone: Str, period: Period) -> Bool {
@@ -210,6 +301,29 @@ pub spec fn fit_plan(submitted: [Submitted], plan: Plan) -> Bool {
 proof fn order_is_ignored(one: SiteReport, readings: [Reading]) {
   require one.findings.counts_each_second_once(in_order(readings))
   claim one.findings.counts_each_second_once(readings)
+}
+
+proof fn no_second_is_wrong(found: SiteEpisodes, readings: [Reading], sorted: [Reading], dip: Int) {
+  spec rows = found.site.findings.periods
+
+  require is_permutation(sorted, readings)
+  require are_site_episodes(found.episodes, rows, sorted, dip)
+
+  claim has_each_loud_second_once(found, readings)
+  claim has_only_own_seconds(found, readings)
+
+  prove every second: Int { is_measured(sorted, second) == is_measured(readings, second) }
+  prove every one in found.episodes {
+    rows.any(row => one.is_in(row) and during(found.episodes, row.period).has(one))
+  }
+
+  prove every one in found.episodes {
+    every second in one.span.start..one.span.end { is_measured(sorted, second) }
+  }
+
+  prove every second: Int { found.episodes.count(one => one.span.has(second)) <= 1 } by {
+    episode.in_at_most_one(found.episodes, second)
+  }
 }
 
 spec fn have_same_spans(some_spans: [StatedSpan], others: [StatedSpan]) -> Bool {
