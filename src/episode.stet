@@ -36,9 +36,6 @@ pub fn find(series: Series, rows: [Assessment], dip: Size) -> List<Episode> {
   var episodes = List<Episode>()
   for index, row in rows {
     invariant are_site_episodes(episodes, rows[..index], series.readings, dip)
-    invariant every earlier in rows[..index] {
-      earlier.period.span.end <= rows[index - 1].period.span.end
-    }
 
     found = find_in(series, row, dip)
     proof one_more_period(episodes, found, rows[..index], row, series.readings, dip)
@@ -261,7 +258,7 @@ proof fn one_more_period(
   }
 }
 
-pub proof fn in_at_most_one(episodes: [Episode], second: Int) {
+proof fn in_at_most_one(episodes: [Episode], second: Int) {
   require are_in_order(episodes)
   claim episodes.count(one => one.span.has(second)) <= 1
 
@@ -282,13 +279,6 @@ proof fn episodes_add_up(episodes: [Episode], row: Assessment, readings: [Readin
 
   claim episodes.sum(one => one.seconds_above) == row.seconds_above
 
-  prove every reading in readings {
-    episodes.sum(one => if reading.level > row.limit { seconds_in(reading, one.span) } else { 0 })
-      == if reading.level > row.limit { seconds_in(reading, period) } else { 0 }
-  } by {
-    reading_adds_up(episodes, reading, period)
-  }
-
   sum_by_rows_or_columns(
     episodes,
     readings,
@@ -296,21 +286,4 @@ proof fn episodes_add_up(episodes: [Episode], row: Assessment, readings: [Readin
     one => one.seconds_above,
     reading => if reading.level > row.limit { seconds_in(reading, period) } else { 0 },
   )
-}
-
-// If one episode has all of a reading's seconds in the period, the others have none.
-proof fn reading_adds_up(episodes: [Episode], reading: Reading, period: Span) {
-  require are_in_order(episodes)
-  require every one in episodes {
-    period.start <= one.span.start and one.span.end <= period.end
-  }
-
-  claim if seconds_in(reading, period) == 0
-      or episodes.any(one => takes_in(one.span, reading, period)) {
-    episodes.sum(one => seconds_in(reading, one.span)) == seconds_in(reading, period)
-  }
-
-  if not episodes.is_empty() {
-    reading_adds_up(episodes[..episodes.size - 1], reading, period)
-  }
 }

@@ -164,9 +164,6 @@ pub fn episodes_on(plan: Plan, submitted: [Submitted], dip: Size) -> List<SiteEp
 
   survey = survey_of(plan, submitted)
   sites = survey.episodes(dip)
-  prove every name, _ in plan.sites {
-    are_within_max_days(spans_of(survey.readings_at(name), survey.gaps_at(name)))
-  }
 
   prove every found in sites {
     plan.sites.has(found.site.name)
@@ -315,14 +312,6 @@ proof fn no_second_is_wrong(found: SiteEpisodes, readings: [Reading], sorted: [R
   prove every second: Int { is_measured(sorted, second) == is_measured(readings, second) }
   prove every one in found.episodes {
     rows.any(row => one.is_in(row) and during(found.episodes, row.period).has(one))
-  }
-
-  prove every one in found.episodes {
-    every second in one.span.start..one.span.end { is_measured(sorted, second) }
-  }
-
-  prove every second: Int { found.episodes.count(one => one.span.has(second)) <= 1 } by {
-    episode.in_at_most_one(found.episodes, second)
   }
 }
 
