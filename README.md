@@ -2,7 +2,7 @@
 
 A library and a small command for street noise measured in festival season. It cuts meter readings
 at day, night and extension boundaries, averages each period by sound energy (Leq), judges it against
-its zone's limit, and counts the year's late nights.
+its zone's limit, and counts the year's late nights. It also lists the noisy episodes, for a complaint.
 
 ## The command
 
@@ -49,6 +49,48 @@ One site's rows, gaps included and across all files, may span 3,660 days at most
 start to the latest end. More is taken for a mistyped year, and is refused by the command and by the
 library's `report()`.
 
+## Episodes
+
+A complaint has to say from when until when, and how loud. `--episodes` prints that in place of the
+report, from the same files, and with the same refusals and exit codes. In
+[example/drums.csv](example/drums.csv), drums play over midnight, and again at 02:00 with a pause:
+
+    $ tmp/noise --episodes --shortest 45 example/plan.json example/drums.csv
+    Lalbaug Market (commercial): no readings
+
+    Shivaji Park (residential): 68.0 dB in 2.58 measured minutes, 2.42 of them above the limit
+    Period  From              Until                Level  Loudest  Loudest at           Limit  Minutes above  Period's verdict
+    night   2026-09-26 00:00  2026-09-26 00:01      70.0     70.0  2026-09-26 00:00      45.0           1.00  too little data
+    night   2026-09-26 02:00  2026-09-26 02:01:05   60.3     62.0  2026-09-26 02:00:40   45.0           0.92  too little data
+    Short episodes not listed: 1, with 0.50 minutes above
+
+    KEM Hospital (silence): no readings
+
+[example/episodes.txt](example/episodes.txt) is what `--episodes` alone prints for example/readings.csv.
+
+- A second is **loud** if its reading is above its period's limit. An episode starts and ends with a
+  loud second, and Until is the end of the last one.
+- It carries on through a **dip**, which is up to 10 measured seconds in a row that aren't loud.
+  `--dip SECONDS` sets another length, and 0 allows none.
+- A second that no reading covers always ends it, and so does the end of a period. A gap row over a
+  reading ends nothing.
+- Level is the energy average of all its seconds, dips included, and Minutes above count just the loud
+  ones. Loudest is its highest reading, and Loudest at is its first second with that level.
+- It has no verdict of its own, and shows its period's. Poorly covered periods have episodes too.
+- One with fewer than 60 loud seconds is **short**, and is counted but not listed.
+  `--shortest SECONDS` sets another number.
+
+`--csv` prints every episode, short ones included, for a spreadsheet:
+
+    $ tmp/noise --episodes --csv example/plan.json example/drums.csv
+    site,zone,period,from,until,level,loudest,loudest_at,limit,seconds_above,period_verdict
+    Shivaji Park,residential,extension,2026-09-25 23:59:30,2026-09-26 00:00:00,70.0,70.0,2026-09-25 23:59:30,55.0,30,too little data
+    Shivaji Park,residential,night,2026-09-26 00:00:00,2026-09-26 00:01:00,70.0,70.0,2026-09-26 00:00:00,45.0,60,too little data
+    Shivaji Park,residential,night,2026-09-26 02:00:00,2026-09-26 02:01:05,60.3,62.0,2026-09-26 02:00:40,45.0,55,too little data
+
+`--dip` and `--shortest` take whole numbers from 0 to 86400. They and `--csv` need `--episodes`, and
+`--shortest` can't be used with `--csv`.
+
 ## The library
 
 In your own project, run `stet add THIS_FOLDER festival/noise_limits`, and write
@@ -60,10 +102,15 @@ Make a `Survey` from a `Plan`, give it readings with `add` and gaps with `add_ga
 `format_report` handle the command's formats. An `Entry` from `parse_readings` that has no `reading`
 is a gap, so pass its `span` to `add_gap`.
 
+`survey.episodes(dip: 10)` returns each site's episodes as plain data, short ones included, beside the
+site's part of the report. `format_episodes(sites, shortest: 60)` and `format_episodes_csv(sites)`
+write them as the command does. Those numbers are the defaults.
+
 ## What's proved, and what's tested
 
 **Proved** for every plan and every list of readings and gaps, from making a `Survey` to the `Report`
-that it returns. [src/proved.stet](src/proved.stet) states the main rules in terms of just those.
+or the episodes that it returns. [src/proved.stet](src/proved.stet) states the main rules in terms of
+just those.
 - A plan is refused just if it names a zone with no limits, or has an extension with no zones or
   without exactly one night. Readings and gaps are refused just for an unknown site, a second
   that's measured twice at one site, or a site's rows that span more than 3,660 days. That last
@@ -84,11 +131,20 @@ that it returns. [src/proved.stet](src/proved.stet) states the main rules in ter
   overall level, is the result of averaging just those seconds. With none, there's no level.
 - A poorly covered period gets no verdict. Any other is over just if its level is above its own
   zone's limit for that kind of period.
+- Episodes are found for just the input that gets a report, in that report's periods, earliest first.
+  Each shows its period's limit and verdict.
+- Every loud second is in exactly one episode, and a period's episodes add up to its time above the
+  limit. No episode has a second that nobody measured, or one from another period.
+- An episode starts and ends with a loud second, and has no dip that's longer than the chosen one.
+  Between two episodes of a period there's always a longer dip or an unmeasured second.
+- An episode's time above, its loudest level and the first second with that level come from its own
+  seconds. Its level is the result of averaging just those.
 - A survey's calls end, and can't panic outside the average, given enough memory.
 
 **The proofs stop** at the average, and at the files. They show which seconds and levels go into each
 average, but not that its floating-point arithmetic is right. They start from a `Plan`, its
-`Reading`s and its gaps, and end at a `Report`, so they say nothing of the command's text.
+`Reading`s and its gaps, and end at a `Report` or the episodes, so they say nothing of the command's
+text.
 
 **Only tested:**
 - The energy average and its rounding, and that it lies between the quietest and loudest readings.
@@ -99,8 +155,10 @@ average, but not that its floating-point arithmetic is right. They start from a 
 - That another project can add the library, and that a row reaches the site that it names.
 - That the command passes every row to the survey, the report's text and its totals for a site, and
   the exit codes.
+- The episodes' text and CSV, which episodes are short, and the options and their defaults. Also that
+  a refusal of episodes names the same mistake as the report's.
 - That the years are listed in order, that a night's names aren't repeated, and which mistake the
   message for a refused plan names.
 
-**Checked at run time:** that an average is a level, overflow in a site's totals and in the report's
+**Checked at run time:** that an average is a level, overflow in a site's totals and in the printed
 text, and the ranges of values that a caller builds, such as a span that has to end after it starts.

@@ -1,0 +1,14 @@
+#!/usr/bin/env python3
+"""Runs each command that README.md shows after a $, and compares what it prints with the README."""
+import os
+import re
+import subprocess
+import textwrap
+
+with open("README.md") as file:
+    examples = re.findall(r"^    \$ tmp/noise (.*)\n((?:\n*    [^$].*\n)+)", file.read(), re.M)
+
+assert examples, "README.md has no examples"
+for arguments, shown in examples:
+    printed = subprocess.check_output([os.environ["PROGRAM"], *arguments.split()], text=True)
+    assert printed == textwrap.dedent(shown), f"{arguments} printed:\n{printed}"
