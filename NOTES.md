@@ -1,7 +1,10 @@
 # Notes
 
 ## Open questions about the spec
-None.
+- **With `--handover`, should an older reading count again once the newer one has ended?** The ticket
+  says that the older one is cut off. But then a one-minute check at 23:00 would wipe out the last seven
+  hours of an all-night reading, against rule 1. So it does count again, for the seconds that no newer
+  reading covers. So does the rest of a louder, longer reading that started in the same second.
 
 ## Rules that must always hold
 1. Every second that I measured is counted in exactly one period.
@@ -17,6 +20,8 @@ None.
 11. Every loud second is in exactly one episode. So a period's episodes, short ones included, add up to
     its time above the limit in the report.
 12. An episode never includes a second that nobody measured, or one from another period.
+13. Where no readings overlap, `--handover` changes nothing.
+14. The order of the rows and of the files never changes a report or an episode.
 
 ## Other rules that a user would notice
 - A boundary's own second belongs to the period that starts there.
@@ -27,7 +32,12 @@ None.
 - Too little data is less than 75% of the period, unless the plan sets another share.
 - A poorly covered period still shows the level and the minutes above of what was measured.
 - A level that rounds to 0 or less, or to above 200, is refused, as it's a meter's code for no reading.
-- Two readings that cover the same second at one site are refused, even if they're identical.
+- Without `--handover`, two readings that cover the same second at one site are refused, even if
+  they're identical.
+- With it, a second has the level of the reading that started last, of those that cover it, and of the
+  quietest if several started together. A reading that counts again is still as old as its own start.
+- The seconds measured more than once are counted from the readings as they were given, identical ones
+  included, and never from a gap row. They're told after the output, and not if any of that was lost.
 - A gap row may overlap readings and other gaps. The reading counts, as another meter may have taken it.
 - A site's rows that span too many days are refused once all the files are read, and before any overlap
   is. The message has the earliest start and the latest end, and no file or line.
