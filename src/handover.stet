@@ -31,6 +31,26 @@ pub fn hand_over(readings: [Reading]) -> List<Reading> {
   parts
 }
 
+// Counts the seconds that two or more readings cover. Each counts once, however many there are.
+pub fn overlap_seconds(readings: [Reading]) -> Int {
+  var total = 0
+
+  // The latest ends of the seconds that the readings so far cover once, and twice.
+  var measured_until = Int.min_value(), counted_until = Int.min_value()
+  for reading in in_turn(readings) {
+    start = max(reading.span.start, counted_until)
+    end = min(reading.span.end, measured_until)
+    if start < end {
+      total += end - start
+      counted_until = end
+    }
+
+    measured_until = max(measured_until, reading.span.end)
+  }
+
+  total
+}
+
 // Each reading takes over from those before it. Only identical ones tie, so the order in which they
 // were given is forgotten.
 fn in_turn(readings: [Reading]) -> List<Reading> {

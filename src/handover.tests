@@ -93,3 +93,17 @@ test "readings that don't overlap are only put in order" (drawn: List<Drawn>) {
 
   expect hand_over(apart) == Series(apart).readings
 }
+
+test "a second is in the overlap once, however many readings cover it" {
+  expect overlap_seconds(readings_of([(0, 20, 80), (5, 25, 70), (15, 30, 76)])) == 20
+  expect overlap_seconds(readings_of([(0, 10, 70), (0, 10, 70), (0, 10, 70)])) == 10
+  expect overlap_seconds(readings_of([(40, 45, 60), (0, 90, 50), (10, 20, 70)])) == 15
+  expect overlap_seconds(readings_of([(0, 10, 70), (10, 20, 70)])) == 0
+  expect overlap_seconds([]) == 0
+}
+
+test "the overlap is what a slow count finds" (drawn: List<Drawn>) {
+  readings = crowded(drawn)
+  times = List.filled_by(60, second => readings.count(one => one.span.has(second)))
+  expect overlap_seconds(readings) == times.count(count => count > 1)
+}
