@@ -97,3 +97,32 @@ test "a caller can write the episodes in both forms" {
   expect format_episodes_csv(sites).lines().map(line => line.cut(',').0)
     == ["site", "Shivaji Park", "Shivaji Park", "Shivaji Park"]
 }
+
+fn with_two_shifts(take survey: Survey) -> Survey {
+  survey.add("KEM Hospital", Reading { span: span_of("25 22:00", "26 02:05"), level: 38 })
+  survey.add("KEM Hospital", Reading { span: span_of("26 02:00", "26 06:00"), level: 44 })
+  survey
+}
+
+test "a caller who asks for handovers gets the report, and each site's overlap" {
+  shifts = with_two_shifts(Survey(parse_plan(example_plan.utf8_lossy()), handover: true))
+  expect shifts.report().sites[2].findings.periods == [
+    Assessment {
+      period: Period { kind: :night, span: span_of("25 22:00", "26 06:00") },
+      limit: 40,
+      measured_seconds: 8 * 3600,
+      seconds_above: 240 * 60,
+      level: 42,
+      verdict: :over,
+    },
+  ]
+  expect shifts.episodes()[2].episodes.map(one => one.span) == [span_of("26 02:00", "26 06:00")]
+  expect shifts.overlaps()
+    == Map.of_pairs([("Lalbaug Market", 0), ("Shivaji Park", 0), ("KEM Hospital", 300)])
+}
+
+test "a caller who doesn't ask for handovers is refused" {
+  shifts = with_two_shifts(Survey(parse_plan(example_plan.utf8_lossy())))
+  expect shifts.report() fails :measured_twice("KEM Hospital", _)
+  expect shifts.episodes() fails :measured_twice("KEM Hospital", _)
+}

@@ -51,6 +51,11 @@ pub fn overlap_seconds(readings: [Reading]) -> Int {
   total
 }
 
+// The readings that a site's figures go by.
+pub spec fn counted(readings: [Reading], handover: Bool) -> [Reading] {
+  if handover { hand_over(readings) } else { readings }
+}
+
 // Each reading takes over from those before it. Only identical ones tie, so the order in which they
 // were given is forgotten.
 fn in_turn(readings: [Reading]) -> List<Reading> {

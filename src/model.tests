@@ -59,6 +59,10 @@ data Measured { gap: Slots?, length: Slots, level: Loudness, turn: u8 }
 type Start = Int where 0 <= it <= 5 * slots_per_day
 data Failed { site: Site, start: Start, length: Slots, turn: u8 }
 
+// With handovers, so may a reading. Its start is on a coarser grid, so that some start together.
+type Shift = Int where 0 <= it <= 30
+data Relief { site: Site, shift: Shift, length: Slots, level: Loudness, turn: u8 }
+
 data World {
   dawn: Dawn,
   dusk: Dusk,
@@ -68,6 +72,8 @@ data World {
   measured: [List<Measured>; 4],  // Each site has its own.
   failed: List<Failed>,
   dip: Dip,
+  handover: Bool,
+  reliefs: List<Relief>,  // These are given only with handovers.
 } where dusk < dawn + slots_per_day
 
 // These lay out the inputs, for both the model and the library.
@@ -91,6 +97,11 @@ fn World.readings(self, site: Site) -> List<Heard> {
     at += one.gap else 0
     readings.push(Heard { site, start: at, end: at + one.length, level: one.level, turn: one.turn })
     at += one.length
+  }
+
+  for one in @reliefs.filter(one => @handover and one.site == site) {
+    start = 12 * one.shift
+    readings.push(Heard { site, start, end: start + one.length, level: one.level, turn: one.turn })
   }
 
   readings
@@ -141,13 +152,37 @@ fn average(levels: [Int]) -> Level? {
   Level(Decibels.units(try (100.0 * energy.log10()).round().to_int()))
 }
 
+// The start and the level of each reading that covers a slot, for each slot that was measured.
+fn World.covering(self, site: Site) -> Map<Int, List<(Int, Int)>> {
+  var covering = Map<Int, List<(Int, Int)>>()
+  for one in @readings(site) {
+    level = one.level else panic("a reading has a level")
+    for slot in one.start..one.end { covering.get_or_insert(slot, []).push((one.start, level)) }
+  }
+
+  covering
+}
+
+// The level of each measured slot, earliest first. It's that of the newest reading, or of the
+// quietest if several are as new.
+fn World.heard(self, site: Site) -> Map<Int, Int> {
+  covering = @covering(site)
+  Map.of(covering.keys().sorted(), slot => {
+    newest = covering[slot].map(one => one.0).max()
+    levels = covering[slot].filter(one => one.0 == newest).map(one => one.1)
+    (slot, levels.min() else panic("the slot was measured"))
+  })
+}
+
+fn World.expected_overlap(self, site: Site) -> Int {
+  @covering(site).count((_, readings) => readings.size > 1) * slot_seconds
+}
+
 fn World.expected_site(self, site: Site) -> SiteReport {
-  var heard = Map<Int, Int>(), reported = Set<Int>()
+  heard = @heard(site)
+  var reported = Set<Int>()
   for row in @rows(site) {
-    for slot in row.start..row.end {
-      reported.add(slot)
-      if row.level is some(level) { heard[slot] = level }
-    }
+    for slot in row.start..row.end { reported.add(slot) }
   }
 
   periods = @periods(site.zone, heard, reported)
@@ -189,20 +224,16 @@ fn World.judged(self, zone: Zone, run: [Int], levels: [Int]) -> Assessment {
 }
 
 // Takes a period's loud slots in order, and starts a new episode unless just a dip lies between.
-fn World.expected_episodes(self, site: Site, row: Assessment) -> List<Episode> {
-  var heard = Map<Int, Int>(), groups = List<List<Int>>()
-  for one in @readings(site) {
-    for slot in one.start..one.end {
-      if not row.period.span.has(span(slot, slot + 1).start) { continue }
-      level = one.level else panic("a reading has a level")
-      heard[slot] = level
-      if Decibels(level) <= row.limit { continue }
-      carries_on = groups.last()?.last() is some(last)
-        and slot - last - 1 <= @dip
-        and every between in last..slot { heard.has(between) }
-      if not carries_on { groups.push([]) }
-      groups[groups.size - 1].push(slot)
-    }
+fn World.expected_episodes(self, heard: Map<Int, Int>, row: Assessment) -> List<Episode> {
+  var groups = List<List<Int>>()
+  for slot, level in heard {
+    if not row.period.span.has(span(slot, slot + 1).start) { continue }
+    if Decibels(level) <= row.limit { continue }
+    carries_on = groups.last()?.last() is some(last)
+      and slot - last - 1 <= @dip
+      and every between in last..slot { heard.has(between) }
+    if not carries_on { groups.push([]) }
+    groups[groups.size - 1].push(slot)
   }
 
   groups.map(loud => {
@@ -270,7 +301,7 @@ fn World.plan(self) -> Plan {
 }
 
 fn World.survey(self) -> Survey {
-  var survey = Survey(@plan())
+  var survey = Survey(@plan(), @handover)
   for one in Site.all.flat_map(site => @rows(site)).sorted_by(one => one.turn) {
     during = span(one.start, one.end)
     match one.level {
@@ -289,12 +320,28 @@ fn compare_with_model(world: World) {
   expect report.years == [2026, 2027].filter_map(year => world.expected_year(year))
   expect survey.episodes(world.dip * slot_seconds) == Site.all.map(site => {
     expected = world.expected_site(site)
-    episodes = expected.findings.periods.flat_map(row => world.expected_episodes(site, row))
+    heard = world.heard(site)
+    episodes = expected.findings.periods.flat_map(row => world.expected_episodes(heard, row))
     SiteEpisodes { site: expected, episodes }
   })
+
+  expect survey.overlaps().map((name, seconds) => (name, seconds))
+    == Site.all.map(site => (Text(site.name), world.expected_overlap(site)))
 }
 
-test "a survey agrees with the model" (world: World) { compare_with_model(world) }
+test "a survey agrees with the model" (world: World) {
+  compare_with_model(World { ..world, handover: false })
+}
+
+test "a survey with handovers agrees with the model" (world: World) {
+  compare_with_model(World { ..world, handover: true })
+}
+
+test "handovers change nothing where no readings overlap" (world: World) {
+  plain = World { ..world, handover: false }.survey()
+  asked = World { ..world, handover: true, reliefs: [] }.survey()
+  expect asked.report() == plain.report() and asked.episodes() == plain.episodes()
+}
 
 // Generated worlds are often short, so this one has every site measure every night, for each
 // choice of the hours at which a night may begin and end.
@@ -321,6 +368,14 @@ test "a busy survey agrees with the model, wherever its nights begin and end" {
       Failed { site: :park, start: 70, length: 5, turn: 255 },
     ],
     dip: 7,
+    handover: each(false, true),
+    reliefs: List.filled_by(150, index => Relief {
+      site: Site.all[index % 4],
+      shift: index * 7 % 31,
+      length: 1 + index * 11 % 40,
+      level: 40 + index * 13 % 41,
+      turn: u8.wrap(index * 59),
+    }),
   })
 }
 

@@ -187,7 +187,7 @@ pub fn episodes_on(plan: Plan, submitted: [Submitted], dip: Size) -> List<SiteEp
 
 fn survey_of(plan: Plan, submitted: [Submitted]) -> Survey {
   claim succeeds == (plan.fits_together() and submitted.all(one => plan.sites.has(one.site)))
-  claim if succeeds { result.follows(plan) }
+  claim if succeeds { result.follows(plan, false) }
   claim if succeeds {
     every name, _ in plan.sites {
       result.readings_at(name) == readings_at(submitted, name)
@@ -199,7 +199,7 @@ fn survey_of(plan: Plan, submitted: [Submitted]) -> Survey {
 
   var survey = Survey(plan)
   for index, one in submitted {
-    invariant survey.follows(plan)
+    invariant survey.follows(plan, false)
     invariant every earlier in submitted[..index] { plan.sites.has(earlier.site) }
     invariant every name, _ in plan.sites {
       survey.readings_at(name) == readings_at(submitted[..index], name)

@@ -3,6 +3,7 @@
 import ./assessment { Coverage, Limits }
 import ./calendar { Calendar, Extension, YearUsage }
 import ./episode { Episode, are_site_episodes, default_dip }
+import ./handover { counted, hand_over, overlap_seconds }
 import ./hours { Hours }
 import ./local_time { StatedSpan, Time, seconds_per_day }
 import ./series { Reading, Series, in_order, times_measured }
@@ -50,15 +51,22 @@ pub Problem is Shown {
   }
 }
 
-pub type Survey { calendar: Calendar, min_coverage: Coverage, sites: Map<Text, Site> }
+pub type Survey {
+  calendar: Calendar,
+  min_coverage: Coverage,
+  handover: Bool,
+  sites: Map<Text, Site>,
+}
 
 type Site { zone: Text, limits: Limits, readings: List<Reading> = [], gaps: List<StatedSpan> = [] }
 
-pub fn Survey.new(plan: Plan) -> Survey fails Problem {
+// With `handover`, readings at a site may overlap. Each second then goes to the newest reading that
+// covers it, or to the quietest of those that started together.
+pub fn Survey.new(plan: Plan, handover: Bool = false) -> Survey fails Problem {
   claim terminates
   claim never panics
   claim succeeds == plan.fits_together()
-  claim if succeeds { result.follows(plan) }
+  claim if succeeds { result.follows(plan, handover) }
   claim if succeeds {
     every _, entry in result.sites { entry.readings.is_empty() and entry.gaps.is_empty() }
   }
@@ -81,11 +89,11 @@ pub fn Survey.new(plan: Plan) -> Survey fails Problem {
     sites[name] = Site { zone, limits }
   }
 
-  Survey { calendar, min_coverage: plan.min_coverage, sites }
+  Survey { calendar, min_coverage: plan.min_coverage, handover, sites }
 }
 
-// Readings may be added in any order, so it's `report` that refuses any that overlap, or that span
-// too many days.
+// Readings may be added in any order, so it's `report` that deals with any that overlap, or that
+// span too many days.
 pub fn Survey.add(edit self, site_name: Str, reading: Reading) fails Problem {
   claim terminates
   claim never panics
@@ -146,18 +154,18 @@ pub fn Survey.report(self) -> Report fails Problem {
   claim terminates
   claim never panics except [decibels.energy_average]
 
-  // It's refused just if a site's rows span too many days or measure a second twice, and the
-  // failure says where.
+  // It's refused just if a site's rows span too many days, or measure a second twice without
+  // handovers, and the failure says where.
   claim if succeeds {
     every _, entry in @sites {
       are_within_max_days(spans_of(entry.readings, entry.gaps))
-        and every second: Int { times_measured(entry.readings, second) <= 1 }
+        and (@handover or every second: Int { times_measured(entry.readings, second) <= 1 })
     }
   }
 
   claim if fails problem {
     match problem {
-      :measured_twice(name, at) => times_measured(@readings_at(name), at) >= 2
+      :measured_twice(name, at) => not @handover and times_measured(@readings_at(name), at) >= 2
       :too_many_days(name, start, end) => {
         spans = spans_of(@readings_at(name), @gaps_at(name))
         is_extent_of(spans, start, end) and not are_within_max_days(spans)
@@ -185,7 +193,7 @@ pub fn Survey.report(self) -> Report fails Problem {
   for name, entry in @sites {
     invariant every one in sites { @is_site_report(one) }
 
-    series = Series(entry.readings) catch overlap { fail :measured_twice(name, overlap.at) }
+    series = @series_of(entry.readings) catch overlap { fail :measured_twice(name, overlap.at) }
     timetable = @calendar.timetable(entry.zone)
     findings = site.assess(series, entry.gaps, timetable, entry.limits, @min_coverage)
     prove @is_site_report(SiteReport { name, zone: entry.zone, findings })
@@ -202,7 +210,7 @@ pub fn Survey.episodes(self, dip: Size = default_dip) -> List<SiteEpisodes> fail
   claim never panics except [decibels.energy_average]
   claim succeeds == every _, entry in @sites {
     are_within_max_days(spans_of(entry.readings, entry.gaps))
-      and every second: Int { times_measured(entry.readings, second) <= 1 }
+      and (@handover or every second: Int { times_measured(entry.readings, second) <= 1 })
   }
 
   claim if succeeds { result.map(found => found.site) == @report().sites }
@@ -217,12 +225,24 @@ pub fn Survey.episodes(self, dip: Size = default_dip) -> List<SiteEpisodes> fail
     invariant sites.map(found => found.site) == report.sites[..index]
     invariant every found in sites { @is_site_episodes(found, dip) }
 
-    series = Series(@sites[one.name].readings) catch _ { panic("the report refuses overlaps") }
+    series = @series_of(@sites[one.name].readings) catch _ { panic("the report refuses overlaps") }
     episodes = episode.find(series, one.findings.periods, dip)
     sites.push(SiteEpisodes { site: one, episodes })
   }
 
   sites
+}
+
+// Returns how many seconds were measured more than once at each site, in the plan's order. A site
+// with no overlap has 0. An overlap may be a handover, but it may also be a mistyped date or site.
+pub fn Survey.overlaps(self) -> Map<Text, Int> {
+  var overlaps = Map<Text, Int>()
+  for name, entry in @sites { overlaps[name] = overlap_seconds(entry.readings) }
+  overlaps
+}
+
+fn Survey.series_of(self, readings: [Reading]) -> Series {
+  if @handover { Series(hand_over(readings)) } else { Series(readings) }
 }
 
 // Every zone that's named has limits, and each extension has a zone and exactly one night.
@@ -235,11 +255,12 @@ pub spec fn Plan.fits_together(self) -> Bool {
 }
 
 // The survey has the plan's settings and all of its sites, each with the limits of its own zone.
-internal spec fn Survey.follows(self, plan: Plan) -> Bool {
+internal spec fn Survey.follows(self, plan: Plan, handover: Bool) -> Bool {
   @calendar.hours == plan.hours
     and @calendar.nights_per_year == plan.extensions_per_year
     and @calendar.extensions == plan.extensions
     and @min_coverage == plan.min_coverage
+    and @handover == handover
     and @sites.keys() == plan.sites.keys()
     and every name, entry in @sites {
       plan.sites.get(name) == entry.zone and plan.zones.get(entry.zone) == entry.limits
@@ -260,10 +281,10 @@ internal spec fn Survey.gaps_at(self, name: Str) -> [StatedSpan] {
 // limits. Its gaps only add periods.
 internal spec fn Survey.is_site_report(self, report: SiteReport) -> Bool {
   entry = @sites.get(report.name) else return false
-  readings = in_order(entry.readings)
+  readings = in_order(counted(entry.readings, @handover))
   report.zone == entry.zone
     and report.findings.counts_each_second_once(readings)
-    and report.findings.runs_from_first_to_last(spans_of(readings, entry.gaps))
+    and report.findings.runs_from_first_to_last(spans_of(entry.readings, entry.gaps))
     and report.findings.has_level_of(readings)
     and every row in report.findings.periods {
       @calendar.is_period(entry.zone, row.period)
@@ -274,7 +295,7 @@ internal spec fn Survey.is_site_report(self, report: SiteReport) -> Bool {
 
 // The episodes are those of the site's own readings, in the periods of its report.
 internal spec fn Survey.is_site_episodes(self, found: SiteEpisodes, dip: Int) -> Bool {
-  readings = in_order(@readings_at(found.site.name))
+  readings = in_order(counted(@readings_at(found.site.name), @handover))
   @is_site_report(found.site)
     and are_site_episodes(found.episodes, found.site.findings.periods, readings, dip)
 }

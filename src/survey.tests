@@ -123,3 +123,11 @@ test "episodes are refused for the report's reasons" {
   survey.add_gap("Hospital", span_of("2026-09-25 22:00", "2062-09-25 22:00"))
   expect survey.episodes() fails :too_many_days("Hospital", _, _)
 }
+
+test "with handovers, rows that span too many days are still refused" {
+  var survey = Survey(plan(), handover: true)
+  survey.add("Park", late_reading())
+  survey.add("Park", Reading { span: span_of("2026-09-25 21:00", "2062-09-25 22:00"), level: 48 })
+  expect survey.report() fails :too_many_days("Park", _, _)
+  expect survey.episodes() fails :too_many_days("Park", _, _)
+}
