@@ -42,6 +42,8 @@ expect_text out 'Extensions in 2026: 1 of 15 used'
 
 expect_exit 1 "$PROGRAM" plan.json readings.csv readings.csv
 expect_text err 'two readings at "Park" both cover 2026-09-25 22:00'
+expect_exit 0 "$PROGRAM" --handover plan.json readings.csv readings.csv
+expect_text err 'noise: seconds measured more than once at "Park": 28800'
 
 # The longest span that's allowed, and the longest that can be written.
 printf 'site,start,seconds,level\nPark,2026-09-25 22:00,316224000,50\n' > decade.csv
@@ -50,6 +52,9 @@ expect_text out '50.0 dB in 5270400.00 measured minutes'
 expect_exit 0 "$PROGRAM" --episodes plan.json decade.csv
 expect_text out 'night   2036-10-01 22:00  2036-10-02 06:00   50.0     50.0  2036-10-01 22:00'
 [ "$(grep -c OVER out)" = 3660 ] || { echo "expected an episode in each night"; exit 1; }
+expect_exit 0 "$PROGRAM" --handover plan.json decade.csv readings.csv decade.csv
+expect_text out '50.0 dB in 5270400.00 measured minutes'
+expect_text err 'more than once at "Park": 316224000'
 printf 'site,start,seconds,level\nPark,0001-01-01 00:00,1,\nPark,9998-12-31 23:59,60,50\n' > ages.csv
 expect_exit 1 "$PROGRAM" plan.json ages.csv
 expect_text err 'more than 3,660 days, from 0001-01-01 00:00 to 9999-01-01 00:00'
@@ -61,6 +66,8 @@ expect_text err 'no such file or folder'
 if [ -w /dev/full ]; then
   expect_exit 3 sh -c '"$PROGRAM" plan.json readings.csv > /dev/full'
   expect_text err 'the output is incomplete'
+  expect_exit 3 sh -c '"$PROGRAM" --handover plan.json readings.csv readings.csv > /dev/full'
+  if grep -q 'more than once' err; then echo "a run that failed told of an overlap"; exit 1; fi
 fi
 
 expect_exit 0 "$PROGRAM" --help

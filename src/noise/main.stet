@@ -1,4 +1,4 @@
-// noise [--episodes [--dip SECONDS] [--shortest SECONDS | --csv]] PLAN READINGS...
+// noise [--handover] [--episodes [--dip SECONDS] [--shortest SECONDS | --csv]] PLAN READINGS...
 //
 // The command that drives the library. It's the only module that reads files or prints.
 import cli
@@ -10,6 +10,7 @@ import system
 data Options {
   plan: cli.File,   // a JSON file of zones, limits, sites and extensions
   readings: Files,  // CSV files with the columns site, start, seconds and level
+  handover: Bool,   // where readings overlap, let the newer one take over
   episodes: Bool,   // list each site's noisy episodes, in place of the report
   dip: Uses,        // the longest pause within an episode, 10 by default
   shortest: Uses,   // the fewest loud seconds of a listed episode, 60 by default
@@ -37,9 +38,11 @@ fn read_text(file: cli.File) -> Text {
   io.read_text(file.path()) catch e { fail Failure.read_failed(e.unquoted()) }
 }
 
-fn start_survey(file: cli.File) -> Survey {
+fn start_survey(file: cli.File, handover: Bool) -> Survey {
   text = read_text(file)
-  Survey(noise_limits.parse_plan(text)) catch e { fail Failure.invalid_input("{file}: {e}") }
+  Survey(noise_limits.parse_plan(text), handover) catch e {
+    fail Failure.invalid_input("{file}: {e}")
+  }
 }
 
 fn add_readings(edit survey: Survey, file: cli.File) {
@@ -67,17 +70,31 @@ fn output(survey: Survey, options: Options) -> Text {
 }
 
 fn run(options: Options) {
-  var survey = start_survey(options.plan)
+  var survey = start_survey(options.plan, options.handover)
   for file in options.readings { add_readings(edit survey, file) }
   text = output(survey, options) catch e { fail Failure.invalid_input("{e}") }
   io.with_stdout(printer => printer(text)) catch e {
     fail Failure.write_failed("the output is incomplete: {e.text()}")
   }
+
+  if options.handover { report_overlaps(survey) }
 }
 
-// Prints the message on standard error, with any control characters escaped, and returns the code.
+// An overlap may be a mistyped date or site, and not a handover.
+fn report_overlaps(survey: Survey) {
+  for name, seconds in survey.overlaps() {
+    if seconds > 0 {
+      log("seconds measured more than once at \"{name}\": {seconds}")
+    }
+  }
+}
+
+// Prints the message on standard error, with any control characters escaped.
+fn log(message: Str) { Log.line("noise: {system.unquoted_line(message)}") }
+
 fn report_error(exit_code: u8, message: Str) -> u8 {
-  io.report(exit_code, "noise: {system.unquoted_line(message)}")
+  log(message)
+  exit_code
 }
 
 fn main() -> u8 {

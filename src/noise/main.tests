@@ -167,6 +167,10 @@ fn site_section(name: Str, readings: Str) -> Text {
   write_file("readings.csv", readings)
   ran = run_command("plan.json readings.csv")
   expect ran.exit_code == 0 and ran.stderr.is_empty()
+  section(ran, name)
+}
+
+fn section(ran: CommandResult, name: Str) -> Text {
   ran.stdout.split_text("\n\n").first_where(part => part.starts_with(name))
     else panic("no such site")
 }
@@ -454,5 +458,158 @@ test "episodes are refused with the report's message, and nothing is printed" wi
     ran = run_command("{options} plan.json {files}")
     expect ran.exit_code == 1 and ran.stdout.is_empty()
     expect ran == run_command("plan.json {files}")
+  })
+}
+
+fn told(name: Str, seconds: Int) -> Text {
+  "noise: seconds measured more than once at \"{name}\": {seconds}\n"
+}
+
+// Runs --handover on the rows, and checks that their order doesn't matter.
+fn handed_over(rows: Str, options: Str = "") -> CommandResult {
+  write_file("rows.csv", header + rows)
+  write_file("reversed.csv", header + rows.lines().reversed().join("\n"))
+  ran = run_command("--handover plan.json rows.csv {options}".trim())
+  expect ran.exit_code == 0
+  expect run_command("--handover plan.json reversed.csv {options}".trim()) == ran
+  ran
+}
+
+const two_shifts = """
+  KEM Hospital,2026-09-25 22:00,14700,38
+  KEM Hospital,2026-09-26 02:00,14400,44
+  """
+
+test "the next volunteer takes over with --handover, and is refused without it" with scenarios {
+  with_tool(() => {
+    ran = handed_over(two_shifts)
+    expect section(ran, "KEM Hospital") == """
+      KEM Hospital (silence): 42.0 dB in 480.00 measured minutes, 240.00 of them above the limit
+      Period  From              Until             Measured  Level  Limit  Minutes above  Verdict
+      night   2026-09-25 22:00  2026-09-26 06:00      100%   42.0   40.0         240.00  OVER
+      """
+    expect ran.stderr == "noise: seconds measured more than once at \"KEM Hospital\": 300\n"
+    expect run_command("plan.json {each("rows.csv", "reversed.csv")}")
+      == refused(1, `two readings at "KEM Hospital" both cover 2026-09-26 02:00`)
+  })
+}
+
+test "an episode ends where a quieter reading takes over" with scenarios {
+  rows = "Shivaji Park,2026-09-26 01:00,600,70\nShivaji Park,2026-09-26 01:05,600,44"
+  with_tool(() => {
+    ran = handed_over(rows, "--episodes")
+    expect section(ran, "Shivaji Park") == """
+      Shivaji Park (residential): 65.3 dB in 15.00 measured minutes, 5.00 of them above the limit
+      Period  From              Until             Level  Loudest  Loudest at        Limit  Minutes above  Period's verdict
+      night   2026-09-26 01:00  2026-09-26 01:05   70.0     70.0  2026-09-26 01:00   45.0           5.00  too little data
+      """
+    expect ran.stderr == told("Shivaji Park", 300)
+  })
+}
+
+test "of two meters' one-second rows the quieter counts, whichever file is first" with scenarios {
+  files = each("a.csv b.csv", "b.csv a.csv")
+  with_tool(() => {
+    write_file(
+      "a.csv",
+      header + """
+        KEM Hospital,2026-09-25 23:00:00,1,70
+        KEM Hospital,2026-09-25 23:00:01,1,72
+        KEM Hospital,2026-09-25 23:00:02,1,74
+        """,
+    )
+    write_file(
+      "b.csv",
+      header + """
+        KEM Hospital,2026-09-25 23:00:01,1,71
+        KEM Hospital,2026-09-25 23:00:02,1,75
+        KEM Hospital,2026-09-25 23:00:03,1,76
+        """,
+    )
+    expect run_command("--handover --episodes --csv plan.json {files}") == CommandResult {
+      stdout: csv_header
+        + "KEM Hospital,silence,night,2026-09-25 23:00:00,2026-09-25 23:00:04,73.4,76.0,"
+        + "2026-09-25 23:00:03,40.0,4,too little data\n",
+      stderr: told("KEM Hospital", 2),
+    }
+  })
+}
+
+test "three readings hand over in turn, across a boundary" with scenarios {
+  rows = """
+    Lalbaug Market,2026-09-25 21:50,1200,80
+    Lalbaug Market,2026-09-25 21:55,1200,70
+    Lalbaug Market,2026-09-25 22:05,900,76.6
+    """
+  with_tool(() => {
+    ran = handed_over(rows)
+    expect section(ran, "Lalbaug Market") == """
+      Lalbaug Market (commercial): 76.3 dB in 30.00 measured minutes, 25.00 of them above the limit
+      Period     From              Until             Measured  Level  Limit  Minutes above  Verdict
+      day        2026-09-25 06:00  2026-09-25 22:00        1%   77.4   65.0          10.00  too little data
+      extension  2026-09-25 22:00  2026-09-26 01:00       11%   75.7   75.0          15.00  too little data
+      """
+    expect ran.stderr == told("Lalbaug Market", 1200)
+  })
+}
+
+test "the example's output is the same with --handover, however often it's given" with scenarios {
+  (options, expected) =
+    each(("--handover", example_report), ("--handover --episodes", example_episodes))
+  times = each(1, 2, 3)
+  overlaps =
+    told("Lalbaug Market", 14400) + told("Shivaji Park", 53400) + told("KEM Hospital", 28800)
+  with_tool(() => {
+    expect run_command("{options} plan.json" + " readings.csv".repeat(times)) == CommandResult {
+      stdout: expected.utf8_lossy(),
+      stderr: if times > 1 { overlaps } else { "" },
+    }
+  })
+}
+
+test "a gap row takes over from nothing, and isn't an overlap" with scenarios {
+  with_tool(() => {
+    ran = handed_over("KEM Hospital,2026-09-25 23:00,120,70\nKEM Hospital,2026-09-25 23:01,120,")
+    expect section(ran, "KEM Hospital").lines()[0]
+      == "KEM Hospital (silence): 70.0 dB in 2.00 measured minutes, 2.00 of them above the limit"
+    expect ran.stderr.is_empty()
+  })
+}
+
+test "a one-minute check doesn't cost an all-night reading the rest of its night" with scenarios {
+  start = each("22:00", "23:00")
+  rows = "KEM Hospital,2026-09-25 22:00,28800,60\nKEM Hospital,2026-09-25 {start},60,38"
+  with_tool(() => {
+    ran = handed_over(rows)
+    expect section(ran, "KEM Hospital") == """
+      KEM Hospital (silence): 60.0 dB in 480.00 measured minutes, 479.00 of them above the limit
+      Period  From              Until             Measured  Level  Limit  Minutes above  Verdict
+      night   2026-09-25 22:00  2026-09-26 06:00      100%   60.0   40.0         479.00  OVER
+      """
+    expect ran.stderr == told("KEM Hospital", 60)
+  })
+}
+
+test "other mistakes are refused with --handover, and no overlap is told" with scenarios {
+  row = each(
+    "Juhu,2026-09-25 22:00,60,50",
+    "KEM Hospital,2026-09-25 22:00,60,999",
+    "KEM Hospital,2062-09-25 22:00,60,50",
+  )
+  with_tool(() => {
+    write_file("more.csv", header + row)
+    ran = run_command("--handover plan.json readings.csv readings.csv more.csv")
+    expect ran.exit_code == 1 and ran == run_command("plan.json readings.csv more.csv")
+  })
+}
+
+test "an overlap is told with its site's whole name, which can't control the terminal"
+    with scenarios {
+  long = "दादर".repeat(200)
+  (in_plan, cell, shown) =
+    each((long, long, long), (Text(`a\u001b`), Text("a\u{1b}"), Text(`a\x1b`)))
+  with_tool(() => {
+    write_file("plan.json", example_plan.replace("KEM Hospital", in_plan))
+    expect handed_over(two_shifts.replace("KEM Hospital", cell)).stderr == told(shown, 300)
   })
 }
