@@ -1,7 +1,7 @@
 #!/usr/bin/env python3
 """Runs a festival's worth of one-second readings, about two million, through the built program,
 and checks every row of the report, and every episode, against figures that are added up here,
-second by second."""
+second by second. With --handover, giving them all twice has to change nothing."""
 import json
 import math
 import os
@@ -9,6 +9,7 @@ import random
 import re
 import subprocess
 import tempfile
+from collections import Counter
 from datetime import datetime, timedelta
 
 FIRST_DAY = datetime(2026, 9, 14)
@@ -106,6 +107,15 @@ with tempfile.TemporaryDirectory() as scratch:
     command = [os.environ["PROGRAM"], "plan.json", "readings.csv"]
     report = subprocess.check_output(command, cwd=scratch, text=True)
     episodes = subprocess.check_output(command + ["--episodes", "--csv"], cwd=scratch, text=True)
+
+    measured = Counter(row.split(",")[0] for row in readings)
+    told = "".join(f'noise: seconds measured more than once at "{zone}": {measured[zone]}\n'
+                   for zone in ZONES)
+    for options, once in [([], report), (["--episodes", "--csv"], episodes)]:
+        twice = subprocess.run(command + ["readings.csv", "--handover"] + options,
+                               cwd=scratch, text=True, capture_output=True, check=True)
+        assert twice.stdout == once, f"the output of {options} changed with --handover"
+        assert twice.stderr == told, f"expected {told}, but got {twice.stderr}"
 
 rows = [re.split("  +", line) for line in report.splitlines() if "%" in line]
 assert len(rows) == len(expected), f"expected {len(expected)} rows, but got {len(rows)}"
