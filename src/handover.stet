@@ -1,22 +1,68 @@
 // Deciding which reading counts where a site's readings overlap, as they do when one volunteer
 // takes over from another.
-import ./local_time { Span }
-import ./series { Reading }
+import ./local_time { Span, Time }
+import ./series { Reading, in_order, is_measured, seconds_in, times_measured }
 
 // Returns the parts of the readings that count, earliest first. Each second goes to the newest
 // reading that covers it, or to the quietest of those that started together. So an older reading
 // counts again if it outlasts the newer one, and no measured second is lost.
 pub fn hand_over(readings: [Reading]) -> List<Reading> {
+  claim terminates
+  claim never panics
+  claim every part in result { is_rightful(part, readings) }
+
+  // No second is counted twice, and none is lost or invented.
+  claim are_in_sequence(result)
+  claim every second: Int { is_measured(result, second) == is_measured(readings, second) }
+
+  // Where no readings overlap, they're only put in order.
+  claim if never_overlap(readings) { result == in_order(readings) }
+
   queue = in_turn(readings)
+  prove if never_overlap(readings) { are_in_sequence(queue) and queue == in_order(readings) } by {
+    only_one_order(readings, queue)
+  }
+
+  sweep(queue)
+}
+
+fn sweep(queue: [Reading]) -> List<Reading> {
+  proved require are_in_turn(queue)
+  claim terminates
+  claim never panics
+  claim every part in result { is_rightful(part, queue) }
+  claim are_in_sequence(result)
+  claim every second: Int { is_measured(result, second) == is_measured(queue, second) }
+  claim if are_in_sequence(queue) { result == queue }
+
   var parts = List<Reading>()
 
   // The readings that have started and may have seconds left. The last of them is in charge.
   var running = List<Reading>()
   for index, reading in queue {
+    invariant are_in_turn(running) and every one in running { queue[..index].has(one) }
+    invariant every one in queue[..index] {
+      running.has(one) or one.span.end <= start_of(queue, index)
+    }
+
+    invariant are_parts_until(parts, queue, start_of(queue, index))
+    invariant if are_in_sequence(queue) { parts == queue[..index] }
+
     running.push(reading)
     var at = reading.span.start
-    next_start = queue.get(index + 1)?.span.start else Int.max_value()
+    next_start = start_of(queue, index + 1)
     while at < next_start {
+      invariant reading.span.start <= at <= next_start
+      invariant are_in_turn(running) and every one in running { queue[..index + 1].has(one) }
+      invariant every one in queue[..index + 1] { running.has(one) or one.span.end <= at }
+      invariant are_parts_until(parts, queue, at)
+      invariant if are_in_sequence(queue) {
+        (at == reading.span.start and running.last() == reading and parts == queue[..index])
+          or (at == reading.span.end and parts == queue[..index + 1])
+      }
+
+      decreases (running.size, next_start - at)
+
       current = running.last() else break
       if current.span.end <= at {
         _ = running.pop()
@@ -31,15 +77,35 @@ pub fn hand_over(readings: [Reading]) -> List<Reading> {
   parts
 }
 
+// After the last reading, no other ever starts.
+fn start_of(queue: [Reading], index: Int) -> Int {
+  queue.get(index)?.span.start else Int.max_value()
+}
+
 // Counts the seconds that two or more readings cover. Each counts once, however many there are.
 pub fn overlap_seconds(readings: [Reading]) -> Int {
+  claim terminates
+  claim never panics
+  claim result == seconds_measured_twice(readings)
+
+  queue = in_turn(readings)
   var total = 0
 
   // The latest ends of the seconds that the readings so far cover once, and twice.
   var measured_until = Int.min_value(), counted_until = Int.min_value()
-  for reading in in_turn(readings) {
+  for index, reading in queue {
+    invariant total == seconds_measured_twice(queue[..index])
+    invariant counted_until <= measured_until
+    invariant every second: Int {
+      if second >= start_of(queue, index) {
+        (times_measured(queue[..index], second) >= 1) == (second < measured_until)
+          and (times_measured(queue[..index], second) >= 2) == (second < counted_until)
+      }
+    }
+
     start = max(reading.span.start, counted_until)
     end = min(reading.span.end, measured_until)
+    proof one_more_stretch(queue[..index], queue[..index + 1], start, end, end_of_time)
     if start < end {
       total += end - start
       counted_until = end
@@ -48,7 +114,18 @@ pub fn overlap_seconds(readings: [Reading]) -> Int {
     measured_until = max(measured_until, reading.span.end)
   }
 
+  proof one_more_stretch(queue, readings, 0, 0, end_of_time)
   total
+}
+
+// Each reading takes over from those before it. Only identical ones tie, so the order in which they
+// were given is forgotten.
+fn in_turn(readings: [Reading]) -> List<Reading> {
+  claim terminates
+  claim never panics
+  claim is_permutation(result, readings) and are_in_turn(result)
+
+  readings.sorted_by(reading => (reading.span.start, -reading.level, reading.span.end))
 }
 
 // The readings that a site's figures go by.
@@ -56,8 +133,104 @@ pub spec fn counted(readings: [Reading], handover: Bool) -> [Reading] {
   if handover { hand_over(readings) } else { readings }
 }
 
-// Each reading takes over from those before it. Only identical ones tie, so the order in which they
-// were given is forgotten.
-fn in_turn(readings: [Reading]) -> List<Reading> {
-  readings.sorted_by(reading => (reading.span.start, -reading.level, reading.span.end))
+pub spec fn never_overlap(readings: [Reading]) -> Bool {
+  every second: Int { times_measured(readings, second) <= 1 }
+}
+
+// Every reading lies between these times, which are a trillion seconds either side of 1970.
+const start_of_time = -1_000_000_000_000
+const end_of_time = 1_000_000_000_000
+
+pub spec fn seconds_measured_twice(readings: [Reading]) -> Int {
+  measured_twice_before(readings, end_of_time)
+}
+
+spec fn measured_twice_before(readings: [Reading], until: Int) -> Int {
+  range_list(start_of_time, until).count(second => times_measured(readings, second) >= 2)
+}
+
+// The part is from one of the readings, and any other that shares a second with it gives way.
+pub spec fn is_rightful(part: Reading, readings: [Reading]) -> Bool {
+  any source in readings {
+    source.level == part.level
+      and source.span.start <= part.span.start
+      and part.span.end <= source.span.end
+      and every other in readings {
+        seconds_in(other, part.span) == 0 or gives_way(other, source)
+      }
+  }
+}
+
+// It started earlier than the other, or in the same second and is no quieter.
+pub spec fn gives_way(reading: Reading, other: Reading) -> Bool {
+  reading.span.start < other.span.start
+    or (reading.span.start == other.span.start and reading.level >= other.level)
+}
+
+pub spec fn are_in_sequence(readings: [Reading]) -> Bool {
+  every later in 0..readings.size {
+    every earlier in 0..later { readings[earlier].span.end <= readings[later].span.start }
+  }
+}
+
+spec fn are_in_turn(readings: [Reading]) -> Bool {
+  every later in 0..readings.size {
+    every earlier in 0..later { gives_way(readings[earlier], readings[later]) }
+  }
+}
+
+// The parts are right for all the seconds before `until`, and have no others.
+spec fn are_parts_until(parts: [Reading], queue: [Reading], until: Int) -> Bool {
+  are_in_sequence(parts)
+    and (every part in parts { part.span.end <= until and is_rightful(part, queue) })
+    and every second: Int {
+      if second < until and is_measured(queue, second) { is_measured(parts, second) }
+    }
+}
+
+// The order in which readings are given never changes what counts, or the overlap.
+pub proof fn order_is_ignored(given: [Reading], shuffled: [Reading]) {
+  require is_permutation(given, shuffled)
+  claim hand_over(given) == hand_over(shuffled)
+  claim overlap_seconds(given) == overlap_seconds(shuffled)
+
+  permutation_sorted(
+    in_turn(given),
+    in_turn(shuffled),
+    (a, b) => (a.span.start, -a.level, a.span.end) < (b.span.start, -b.level, b.span.end),
+  )
+  one_more_stretch(given, shuffled, 0, 0, end_of_time)
+}
+
+// Readings that don't overlap can be in order of their starts in just one way.
+proof fn only_one_order(readings: [Reading], queue: [Reading]) {
+  require never_overlap(readings) and is_permutation(queue, readings) and are_in_turn(queue)
+  claim are_in_sequence(queue) and queue == in_order(readings)
+
+  prove every later in 0..queue.size {
+    every earlier in 0..later { queue[earlier].span.end <= queue[later].span.start }
+  } by {
+    prove times_measured(queue, queue[later].span.start) <= 1
+  }
+
+  permutation_sorted(in_order(readings), queue, (a, b) => a.span.start < b.span.start)
+}
+
+// If the seconds from `start` to `end` are the only ones that are newly measured twice, the count
+// grows by just those.
+proof fn one_more_stretch(before: [Reading], after: [Reading], start: Int, end: Int, until: Int) {
+  require start_of_time <= start and start_of_time <= until <= end_of_time
+  require every second: Int {
+    if start <= second < end {
+      times_measured(before, second) < 2 and times_measured(after, second) >= 2
+    } else {
+      (times_measured(before, second) >= 2) == (times_measured(after, second) >= 2)
+    }
+  }
+
+  claim measured_twice_before(after, until)
+    == measured_twice_before(before, until) + max(0, min(end, until) - start)
+  decreases until - start_of_time
+
+  if until > start_of_time { one_more_stretch(before, after, start, end, until - 1) }
 }

@@ -5,6 +5,7 @@ import time { Date }
 import ./calendar { Calendar, YearUsage }
 import ./decibels { Level }
 import ./episode { are_site_episodes, during }
+import ./handover { counted, seconds_measured_twice }
 import ./local_time { StatedSpan }
 import ./series { Reading, in_order, is_loud, is_measured, seconds_in, times_measured }
 import ./site { are_within_max_days, spans_of }
@@ -15,9 +16,9 @@ import ./allowance
 // A reading, or a gap if it has no level.
 pub data Submitted { site: Text, span: StatedSpan, level: Level? }
 
-pub fn report_on(plan: Plan, submitted: [Submitted]) -> Report {
+pub fn report_on(plan: Plan, submitted: [Submitted], handover: Bool) -> Report {
   // Sound input always gets a report, and no other input does.
-  claim succeeds == (plan.fits_together() and fit_plan(submitted, plan))
+  claim succeeds == (plan.fits_together() and fit_plan(submitted, plan, handover))
 
   // No site is dropped, renamed or moved to another zone.
   claim if succeeds { result.sites.map(one => one.name) == plan.sites.keys() }
@@ -28,7 +29,7 @@ pub fn report_on(plan: Plan, submitted: [Submitted]) -> Report {
   // Every measured second falls in exactly one period of its own site.
   claim if succeeds {
     every one in result.sites {
-      one.findings.counts_each_second_once(readings_at(submitted, one.name))
+      one.findings.counts_each_second_once(counted_at(submitted, one.name, handover))
     }
   }
 
@@ -42,7 +43,7 @@ pub fn report_on(plan: Plan, submitted: [Submitted]) -> Report {
   // A site's figures come from its own measured seconds, and never from a gap or another site.
   claim if succeeds {
     every one in result.sites {
-      readings = in_order(readings_at(submitted, one.name))
+      readings = in_order(counted_at(submitted, one.name, handover))
       one.findings.has_level_of(readings)
         and every row in one.findings.periods { row.measures(readings) }
     }
@@ -95,7 +96,7 @@ pub fn report_on(plan: Plan, submitted: [Submitted]) -> Report {
     every usage in result.years { refuses_only_when_used_up(usage) }
   }
 
-  survey = survey_of(plan, submitted)
+  survey = survey_of(plan, submitted, handover)
   report = survey.report()
   prove every name, _ in plan.sites {
     are_within_max_days(spans_of(survey.readings_at(name), survey.gaps_at(name)))
@@ -106,16 +107,16 @@ pub fn report_on(plan: Plan, submitted: [Submitted]) -> Report {
   }
 
   prove every one in report.sites {
-    one.findings.counts_each_second_once(readings_at(submitted, one.name))
+    one.findings.counts_each_second_once(counted_at(submitted, one.name, handover))
   } by {
-    order_is_ignored(one, readings_at(submitted, one.name))
+    order_is_ignored(one, counted_at(submitted, one.name, handover))
   }
 
   prove every one in report.sites {
     one.findings.runs_from_first_to_last(spans_at(submitted, one.name))
   } by {
     prove survey.gaps_at(one.name) == gaps_at(submitted, one.name)
-    same_periods(submitted, one, in_order(survey.readings_at(one.name)))
+    same_periods(submitted, one, survey.readings_at(one.name))
   }
 
   spec calendar = survey.own_calendar()
@@ -134,15 +135,20 @@ pub fn report_on(plan: Plan, submitted: [Submitted]) -> Report {
 }
 
 // These are the harms that would sink a complaint, whatever the rule for joining loud seconds is.
-pub fn episodes_on(plan: Plan, submitted: [Submitted], dip: Size) -> List<SiteEpisodes> {
+pub fn episodes_on(
+  plan: Plan,
+  submitted: [Submitted],
+  handover: Bool,
+  dip: Size,
+) -> List<SiteEpisodes> {
   // Episodes are found for just the input that gets a report, and for every site.
-  claim succeeds == (plan.fits_together() and fit_plan(submitted, plan))
+  claim succeeds == (plan.fits_together() and fit_plan(submitted, plan, handover))
   claim if succeeds { result.map(found => found.site.name) == plan.sites.keys() }
 
   // No loud second is left out or sworn to twice.
   claim if succeeds {
     every found in result {
-      has_each_loud_second_once(found, readings_at(submitted, found.site.name))
+      has_each_loud_second_once(found, counted_at(submitted, found.site.name, handover))
     }
   }
 
@@ -158,11 +164,11 @@ pub fn episodes_on(plan: Plan, submitted: [Submitted], dip: Size) -> List<SiteEp
   // No episode has a second that nobody measured at that site, or one from another period.
   claim if succeeds {
     every found in result {
-      has_only_own_seconds(found, readings_at(submitted, found.site.name))
+      has_only_own_seconds(found, counted_at(submitted, found.site.name, handover))
     }
   }
 
-  survey = survey_of(plan, submitted)
+  survey = survey_of(plan, submitted, handover)
   sites = survey.episodes(dip)
 
   prove every found in sites {
@@ -171,13 +177,13 @@ pub fn episodes_on(plan: Plan, submitted: [Submitted], dip: Size) -> List<SiteEp
   }
 
   prove every found in sites {
-    readings = readings_at(submitted, found.site.name)
+    readings = counted_at(submitted, found.site.name, handover)
     has_each_loud_second_once(found, readings) and has_only_own_seconds(found, readings)
   } by {
     no_second_is_wrong(
       found,
-      readings_at(submitted, found.site.name),
-      in_order(survey.readings_at(found.site.name)),
+      counted_at(submitted, found.site.name, handover),
+      in_order(counted(survey.readings_at(found.site.name), handover)),
       dip,
     )
   }
@@ -185,9 +191,22 @@ pub fn episodes_on(plan: Plan, submitted: [Submitted], dip: Size) -> List<SiteEp
   sites
 }
 
-fn survey_of(plan: Plan, submitted: [Submitted]) -> Survey {
+// No overlap goes untold, and none is told of the wrong site or of a gap.
+pub fn overlaps_on(plan: Plan, submitted: [Submitted], handover: Bool) -> Map<Text, Int> {
   claim succeeds == (plan.fits_together() and submitted.all(one => plan.sites.has(one.site)))
-  claim if succeeds { result.follows(plan, false) }
+  claim if succeeds { result.keys() == plan.sites.keys() }
+  claim if succeeds {
+    every name, _ in plan.sites {
+      result.get(name) == seconds_measured_twice(readings_at(submitted, name))
+    }
+  }
+
+  survey_of(plan, submitted, handover).overlaps()
+}
+
+fn survey_of(plan: Plan, submitted: [Submitted], handover: Bool) -> Survey {
+  claim succeeds == (plan.fits_together() and submitted.all(one => plan.sites.has(one.site)))
+  claim if succeeds { result.follows(plan, handover) }
   claim if succeeds {
     every name, _ in plan.sites {
       result.readings_at(name) == readings_at(submitted, name)
@@ -197,9 +216,9 @@ fn survey_of(plan: Plan, submitted: [Submitted]) -> Survey {
     }
   }
 
-  var survey = Survey(plan)
+  var survey = Survey(plan, handover)
   for index, one in submitted {
-    invariant survey.follows(plan, false)
+    invariant survey.follows(plan, handover)
     invariant every earlier in submitted[..index] { plan.sites.has(earlier.site) }
     invariant every name, _ in plan.sites {
       survey.readings_at(name) == readings_at(submitted[..index], name)
@@ -279,6 +298,11 @@ pub spec fn readings_at(submitted: [Submitted], name: Str) -> [Reading] {
     .filter_map(one => one.level.map(level => Reading { span: one.span, level }))
 }
 
+// With handovers, these are the parts that `hand_over` returns, and its claims say which those are.
+pub spec fn counted_at(submitted: [Submitted], name: Str, handover: Bool) -> [Reading] {
+  counted(readings_at(submitted, name), handover)
+}
+
 pub spec fn gaps_at(submitted: [Submitted], name: Str) -> [StatedSpan] {
   submitted.filter(one => one.site == name and one.level is none).map(one => one.span)
 }
@@ -287,11 +311,13 @@ pub spec fn spans_at(submitted: [Submitted], name: Str) -> [StatedSpan] {
   submitted.filter(one => one.site == name).map(one => one.span)
 }
 
-// Each row is for a site in the plan. No site's rows span too long, or measure a second twice.
-pub spec fn fit_plan(submitted: [Submitted], plan: Plan) -> Bool {
+// Each row is for a site in the plan. No site's rows span too long, or measure a second twice
+// without handovers.
+pub spec fn fit_plan(submitted: [Submitted], plan: Plan, handover: Bool) -> Bool {
   submitted.all(one => plan.sites.has(one.site)) and every name, _ in plan.sites {
     are_within_max_days(spans_at(submitted, name))
-      and every second: Int { times_measured(readings_at(submitted, name), second) <= 1 }
+      and (handover
+        or every second: Int { times_measured(readings_at(submitted, name), second) <= 1 })
   }
 }
 

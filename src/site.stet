@@ -2,7 +2,7 @@
 import ./assessment { Assessment, Coverage, Limits }
 import ./decibels { Level, Sound }
 import ./local_time { Span, StatedSpan }
-import ./series { Reading, Series, seconds_in }
+import ./series { Reading, Series, is_measured, seconds_in }
 import ./timetable { Timetable }
 
 pub data Findings {
@@ -112,6 +112,49 @@ pub spec fn Findings.has_level_of(self, readings: [Reading]) -> Bool {
       level: reading.level,
       seconds: reading.span.end - reading.span.start,
     }))
+}
+
+// Readings that measure the same seconds span the same days and periods, however they're cut up.
+pub proof fn same_days(parts: [Reading], readings: [Reading], gaps: [StatedSpan]) {
+  require every second: Int { is_measured(parts, second) == is_measured(readings, second) }
+  require are_within_max_days(spans_of(readings, gaps))
+  claim are_within_max_days(spans_of(parts, gaps))
+
+  covered_by(parts, readings, gaps)
+}
+
+pub proof fn same_periods(
+  findings: Findings,
+  parts: [Reading],
+  readings: [Reading],
+  gaps: [StatedSpan],
+) {
+  require every second: Int { is_measured(parts, second) == is_measured(readings, second) }
+  require findings.runs_from_first_to_last(spans_of(parts, gaps))
+  claim findings.runs_from_first_to_last(spans_of(readings, gaps))
+
+  covered_by(parts, readings, gaps)
+  covered_by(readings, parts, gaps)
+}
+
+proof fn covered_by(parts: [Reading], readings: [Reading], gaps: [StatedSpan]) {
+  spec spans = spans_of(readings, gaps)
+
+  require every second: Int {
+    if is_measured(parts, second) { is_measured(readings, second) }
+  }
+
+  claim every span in spans_of(parts, gaps) {
+    spans.any(other => other.has(span.start))
+      and spans.any(other => other.has(span.end - 1))
+      and every second in span.start..span.end { spans.any(other => other.has(second)) }
+  }
+
+  prove every part in parts {
+    is_measured(readings, part.span.start) and is_measured(readings, part.span.end - 1)
+  } by {
+    prove is_measured(parts, part.span.start) and is_measured(parts, part.span.end - 1)
+  }
 }
 
 proof fn periods_add_up(rows: [Assessment], readings: [Reading]) {

@@ -3,10 +3,10 @@
 import ./assessment { Coverage, Limits }
 import ./calendar { Calendar, Extension, YearUsage }
 import ./episode { Episode, are_site_episodes, default_dip }
-import ./handover { counted, hand_over, overlap_seconds }
+import ./handover { counted, hand_over, never_overlap, overlap_seconds, seconds_measured_twice }
 import ./hours { Hours }
 import ./local_time { StatedSpan, Time, seconds_per_day }
-import ./series { Reading, Series, in_order, times_measured }
+import ./series { Reading, Series, in_order, is_measured, times_measured }
 import ./site { Findings, are_within_max_days, is_extent_of, spans_of }
 import ./timetable { max_days }
 
@@ -195,7 +195,9 @@ pub fn Survey.report(self) -> Report fails Problem {
 
     series = @series_of(entry.readings) catch overlap { fail :measured_twice(name, overlap.at) }
     timetable = @calendar.timetable(entry.zone)
+    proof site.same_days(series.readings, entry.readings, entry.gaps)
     findings = site.assess(series, entry.gaps, timetable, entry.limits, @min_coverage)
+    proof site.same_periods(findings, series.readings, entry.readings, entry.gaps)
     prove @is_site_report(SiteReport { name, zone: entry.zone, findings })
     sites.push(SiteReport { name, zone: entry.zone, findings })
   }
@@ -236,12 +238,27 @@ pub fn Survey.episodes(self, dip: Size = default_dip) -> List<SiteEpisodes> fail
 // Returns how many seconds were measured more than once at each site, in the plan's order. A site
 // with no overlap has 0. An overlap may be a handover, but it may also be a mistyped date or site.
 pub fn Survey.overlaps(self) -> Map<Text, Int> {
+  claim terminates
+  claim never panics
+  claim result.keys() == @sites.keys()
+  claim every name, entry in @sites { result.get(name) == seconds_measured_twice(entry.readings) }
+
   var overlaps = Map<Text, Int>()
   for name, entry in @sites { overlaps[name] = overlap_seconds(entry.readings) }
   overlaps
 }
 
 fn Survey.series_of(self, readings: [Reading]) -> Series {
+  claim if succeeds { result.readings == in_order(counted(readings, @handover)) }
+  claim if succeeds {
+    every second: Int {
+      is_measured(result.readings, second) == is_measured(readings, second)
+    }
+  }
+
+  claim if succeeds { @handover or never_overlap(readings) }
+  claim if fails overlap { not @handover and times_measured(readings, overlap.at) >= 2 }
+
   if @handover { Series(hand_over(readings)) } else { Series(readings) }
 }
 
