@@ -189,10 +189,11 @@ spec fn are_parts_until(parts: [Reading], queue: [Reading], until: Int) -> Bool 
 }
 
 // The order in which readings are given never changes what counts, or the overlap.
-pub proof fn order_is_ignored(given: [Reading], shuffled: [Reading]) {
+pub proof fn same_in_any_order(given: [Reading], shuffled: [Reading]) {
   require is_permutation(given, shuffled)
   claim hand_over(given) == hand_over(shuffled)
-  claim overlap_seconds(given) == overlap_seconds(shuffled)
+  claim seconds_measured_twice(given) == seconds_measured_twice(shuffled)
+  claim if never_overlap(given) { in_order(given) == in_order(shuffled) }
 
   permutation_sorted(
     in_turn(given),
@@ -200,6 +201,10 @@ pub proof fn order_is_ignored(given: [Reading], shuffled: [Reading]) {
     (a, b) => (a.span.start, -a.level, a.span.end) < (b.span.start, -b.level, b.span.end),
   )
   one_more_stretch(given, shuffled, 0, 0, end_of_time)
+  if never_overlap(given) {
+    only_one_order(given, in_turn(given))
+    only_one_order(shuffled, in_turn(shuffled))
+  }
 }
 
 // Readings that don't overlap can be in order of their starts in just one way.

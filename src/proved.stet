@@ -5,7 +5,7 @@ import time { Date }
 import ./calendar { Calendar, YearUsage }
 import ./decibels { Level }
 import ./episode { are_site_episodes, during }
-import ./handover { counted, seconds_measured_twice }
+import ./handover { counted, hand_over, never_overlap, same_in_any_order, seconds_measured_twice }
 import ./local_time { StatedSpan }
 import ./series { Reading, in_order, is_loud, is_measured, seconds_in, times_measured }
 import ./site { are_within_max_days, spans_of }
@@ -204,6 +204,28 @@ pub fn overlaps_on(plan: Plan, submitted: [Submitted], handover: Bool) -> Map<Te
   survey_of(plan, submitted, handover).overlaps()
 }
 
+// In whatever order the rows are given, a site's figures go by the same readings, with handovers
+// or without, and it has the same overlap.
+pub proof fn any_order_counts_the_same(given: [Submitted], shuffled: [Submitted], name: Str) {
+  spec readings = readings_at(given, name)
+  spec others = readings_at(shuffled, name)
+
+  require given.size <= Size.max_items() and is_permutation(given, shuffled)
+
+  claim hand_over(readings) == hand_over(others)
+  claim if never_overlap(readings) { in_order(readings) == in_order(others) }
+  claim seconds_measured_twice(readings) == seconds_measured_twice(others)
+
+  prove every reading in readings + others {
+    readings.count_of(reading) == others.count_of(reading)
+  } by {
+    times_given(given, name, reading)
+    times_given(shuffled, name, reading)
+  }
+
+  proof same_in_any_order(readings, others)
+}
+
 fn survey_of(plan: Plan, submitted: [Submitted], handover: Bool) -> Survey {
   claim succeeds == (plan.fits_together() and submitted.all(one => plan.sites.has(one.site)))
   claim if succeeds { result.follows(plan, handover) }
@@ -319,6 +341,14 @@ pub spec fn fit_plan(submitted: [Submitted], plan: Plan, handover: Bool) -> Bool
       and (handover
         or every second: Int { times_measured(readings_at(submitted, name), second) <= 1 })
   }
+}
+
+proof fn times_given(submitted: [Submitted], name: Str, reading: Reading) {
+  claim readings_at(submitted, name).count_of(reading) == submitted.count(
+    one => one.site == name and one.span == reading.span and one.level == reading.level
+  )
+
+  if not submitted.is_empty() { times_given(submitted[..submitted.size - 1], name, reading) }
 }
 
 proof fn order_is_ignored(one: SiteReport, readings: [Reading]) {
