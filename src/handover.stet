@@ -26,6 +26,7 @@ pub fn hand_over(readings: [Reading]) -> List<Reading> {
   sweep(queue)
 }
 
+// Goes from each reading's start to the next one's, giving the time to whichever is in charge.
 fn sweep(queue: [Reading]) -> List<Reading> {
   proved require are_in_turn(queue)
   claim terminates
@@ -41,19 +42,18 @@ fn sweep(queue: [Reading]) -> List<Reading> {
   var running = List<Reading>()
   for index, reading in queue {
     invariant are_in_turn(running) and every one in running { queue[..index].has(one) }
+    invariant are_parts_until(parts, queue, start_of(queue, index))
+
+    // A reading is only dropped once it has ended, which is why no second is lost.
     invariant every one in queue[..index] {
       running.has(one) or one.span.end <= start_of(queue, index)
     }
-
-    invariant are_parts_until(parts, queue, start_of(queue, index))
-    invariant if are_in_sequence(queue) { parts == queue[..index] }
 
     running.push(reading)
     var at = reading.span.start
     next_start = start_of(queue, index + 1)
     while at < next_start {
       invariant reading.span.start <= at <= next_start
-      invariant are_in_turn(running) and every one in running { queue[..index + 1].has(one) }
       invariant every one in queue[..index + 1] { running.has(one) or one.span.end <= at }
       invariant are_parts_until(parts, queue, at)
       invariant if are_in_sequence(queue) {
@@ -95,7 +95,6 @@ pub fn overlap_seconds(readings: [Reading]) -> Int {
   var measured_until = Int.min_value(), counted_until = Int.min_value()
   for index, reading in queue {
     invariant total == seconds_measured_twice(queue[..index])
-    invariant counted_until <= measured_until
     invariant every second: Int {
       if second >= start_of(queue, index) {
         (times_measured(queue[..index], second) >= 1) == (second < measured_until)
@@ -217,8 +216,6 @@ proof fn only_one_order(readings: [Reading], queue: [Reading]) {
   } by {
     prove times_measured(queue, queue[later].span.start) <= 1
   }
-
-  permutation_sorted(in_order(readings), queue, (a, b) => a.span.start < b.span.start)
 }
 
 // If the seconds from `start` to `end` are the only ones that are newly measured twice, the count

@@ -219,6 +219,7 @@ pub proof fn any_order_counts_the_same(given: [Submitted], shuffled: [Submitted]
   prove every reading in readings + others {
     readings.count_of(reading) == others.count_of(reading)
   } by {
+    // Both orders have a reading as many times as it was given.
     times_given(given, name, reading)
     times_given(shuffled, name, reading)
   }

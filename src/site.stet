@@ -134,7 +134,6 @@ pub proof fn same_periods(
   claim findings.runs_from_first_to_last(spans_of(readings, gaps))
 
   covered_by(parts, readings, gaps)
-  covered_by(readings, parts, gaps)
 }
 
 proof fn covered_by(parts: [Reading], readings: [Reading], gaps: [StatedSpan]) {
@@ -148,12 +147,6 @@ proof fn covered_by(parts: [Reading], readings: [Reading], gaps: [StatedSpan]) {
     spans.any(other => other.has(span.start))
       and spans.any(other => other.has(span.end - 1))
       and every second in span.start..span.end { spans.any(other => other.has(second)) }
-  }
-
-  prove every part in parts {
-    is_measured(readings, part.span.start) and is_measured(readings, part.span.end - 1)
-  } by {
-    prove is_measured(parts, part.span.start) and is_measured(parts, part.span.end - 1)
   }
 }
 
