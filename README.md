@@ -91,6 +91,34 @@ report, from the same files, and with the same refusals and exit codes. In
 `--dip` and `--shortest` take whole numbers from 0 to 86400. They and `--csv` need `--episodes`, and
 `--shortest` can't be used with `--csv`.
 
+## Handovers
+
+Two readings that cover the same second at one site are refused, unless you give `--handover`. It's
+for volunteers who work in shifts, and applies to the report and to both forms of the episodes. In
+[example/shifts.csv](example/shifts.csv), the second meter starts at 02:00, five minutes before the
+first one stops:
+
+    $ tmp/noise --handover --episodes example/plan.json example/shifts.csv
+    Lalbaug Market (commercial): no readings
+
+    Shivaji Park (residential): no readings
+
+    KEM Hospital (silence): 42.0 dB in 480.00 measured minutes, 240.00 of them above the limit
+    Period  From              Until             Level  Loudest  Loudest at        Limit  Minutes above  Period's verdict
+    night   2026-09-26 02:00  2026-09-26 06:00   44.0     44.0  2026-09-26 02:00   40.0         240.00  OVER
+    noise: seconds measured more than once at "KEM Hospital": 300
+
+- The reading that starts later takes over, from its first second, whichever file or line it's on.
+- Of readings that start in the same second, the quietest takes over. Identical ones count as one.
+- If a reading outlasts the one that took over from it, it counts again from where that one ends. So
+  a short check in the middle of an all-night reading doesn't lose the rest of the night.
+- A gap row takes over from nothing.
+- Levels, coverage, minutes above, verdicts and episodes all go by the readings as they are after that.
+
+An overlap may also be a mistyped date or site. So after its output, a run that succeeds writes a line
+like the last one above to standard error, for each site that has an overlap, in the plan's order. A
+second is in that number once, however many readings cover it. The exit code is still 0.
+
 ## The library
 
 In your own project, run `stet add THIS_FOLDER festival/noise_limits`, and write
@@ -106,15 +134,25 @@ is a gap, so pass its `span` to `add_gap`.
 site's part of the report. `format_episodes(sites, shortest: 60)` and `format_episodes_csv(sites)`
 write them as the command does. Those numbers are the defaults.
 
+`Survey(plan, handover: true)` makes a survey whose report and episodes are as with `--handover`.
+`survey.overlaps()` maps each site, in the plan's order, to its seconds that were measured more than
+once, which may be 0.
+
 ## What's proved, and what's tested
 
 **Proved** for every plan and every list of readings and gaps, from making a `Survey` to the `Report`
 or the episodes that it returns. [src/proved.stet](src/proved.stet) states the main rules in terms of
-just those.
+just those. With handovers, levels and measured time go by the readings as they are after handing over.
 - A plan is refused just if it names a zone with no limits, or has an extension with no zones or
   without exactly one night. Readings and gaps are refused just for an unknown site, a second
-  that's measured twice at one site, or a site's rows that span more than 3,660 days. That last
-  refusal has the site's earliest start and latest end, and no such span is ever cut into periods.
+  that's measured twice at one site without handovers, or a site's rows that span more than 3,660
+  days. That last refusal has the site's earliest start and latest end, and no such span is ever cut
+  into periods.
+- With handovers, each second that any reading covers counts once, and no other second counts. It has
+  the level of the newest reading that covers it, or of the quietest if several started together.
+- A site's figures go by the same readings in whatever order its rows are given. If none overlap,
+  they go by the same readings with handovers as without.
+- A site's overlap is the number of seconds that two or more of its own readings cover.
 - Every site is reported, in the plan's order, from its own readings and gaps and no others.
 - Every measured second at a site falls in exactly one period, and the periods' measured time adds up
   to that of the readings.
@@ -157,6 +195,9 @@ text.
   the exit codes.
 - The episodes' text and CSV, which episodes are short, and the options and their defaults. Also that
   a refusal of episodes names the same mistake as the report's.
+- That the whole report and the episodes come out the same in any order of rows and files, and with or
+  without `--handover` where nothing overlaps. The proofs of those two stop at which readings count.
+  The option itself and its lines on standard error are only tested too.
 - That the years are listed in order, that a night's names aren't repeated, and which mistake the
   message for a refused plan names.
 

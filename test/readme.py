@@ -10,5 +10,6 @@ with open("README.md") as file:
 
 assert examples, "README.md has no examples"
 for arguments, shown in examples:
-    printed = subprocess.check_output([os.environ["PROGRAM"], *arguments.split()], text=True)
+    command = [os.environ["PROGRAM"], *arguments.split()]
+    printed = subprocess.check_output(command, stderr=subprocess.STDOUT, text=True)
     assert printed == textwrap.dedent(shown), f"{arguments} printed:\n{printed}"
