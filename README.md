@@ -141,43 +141,53 @@ once, which may be 0.
 ## What's proved, and what's tested
 
 **Proved** for every plan and every list of readings and gaps, from making a `Survey` to the `Report`
-or the episodes that it returns. [src/proved.stet](src/proved.stet) states the main rules in terms of
-just those. With handovers, levels and measured time go by the readings as they are after handing over.
-- A plan is refused just if it names a zone with no limits, or has an extension with no zones or
-  without exactly one night. Readings and gaps are refused just for an unknown site, a second
-  that's measured twice at one site without handovers, or a site's rows that span more than 3,660
-  days. That last refusal has the site's earliest start and latest end, and no such span is ever cut
-  into periods.
+or the episodes that it returns. [src/proved.stet](src/proved.stet) states the main rules.
+
+*Refusals*
+- A plan is refused just if it names a zone with no limits, or has an extension that names no zones
+  or doesn't have hours in exactly one night.
+- Readings and gaps are refused just for an unknown site, a second that's measured twice at one site
+  without handovers, or a site's rows that span more than 3,660 days. That last refusal gives the
+  site's earliest start and latest end, and comes before any work on its periods.
+- A survey's calls always finish. Given enough memory, they can't crash outside the average.
+
+*Which readings count.* The later rules on levels, times and episodes go by these readings.
 - With handovers, each second that any reading covers counts once, and no other second counts. It has
   the level of the newest reading that covers it, or of the quietest if several started together.
-- A site's figures go by the same readings in whatever order its rows are given. If none overlap,
-  they go by the same readings with handovers as without.
+- The order of the rows never changes which readings count. Nor do handovers, if no readings overlap.
 - A site's overlap is the number of seconds that two or more of its own readings cover.
+
+*Periods and extensions*
 - Every site is reported, in the plan's order, from its own readings and gaps and no others.
 - Every measured second at a site falls in exactly one period, and the periods' measured time adds up
   to that of the readings.
-- A site's periods run from its earliest reading or gap to its latest, with none left out. A gap
-  never changes a level, the measured time, the time above the limit or a verdict.
+- A site's periods run from its earliest reading or gap to its latest, with none left out. Each is one
+  whole stretch of day, night or extension time.
 - A date's day runs from `day_starts` to `night_starts`, and its night runs on from there, through
   midnight, until the next day starts.
-- A second is in an extension just if it's in a granted night, and one declaration names both that
-  second and the site's zone. A period is one whole stretch of day, night or extension time.
+- A second is in an extension just if it's in a granted night, and one of the plan's extensions names
+  both that time and the site's zone.
 - Each declared night is listed once, with its names, under the year in which it began. If it's
   granted it uses one extension, even if it crosses midnight. No year gets more than its allowance,
   and a night is refused only if earlier ones used that up.
-- A period's time above the limit is that of its measured seconds alone. Its level, and a site's
-  overall level, is the result of averaging just those seconds. With none, there's no level.
+
+*Levels and verdicts*
+- A period's level and its time above the limit come from its measured seconds alone, and so does a
+  site's overall level. If nothing was measured, there's no level.
+- A gap never changes a level, the measured time, the time above the limit or a verdict.
 - A poorly covered period gets no verdict. Any other is over just if its level is above its own
   zone's limit for that kind of period.
-- Episodes are found for just the input that gets a report, in that report's periods, earliest first.
-  Each shows its period's limit and verdict.
+
+*Episodes.* These rules count the short ones too, which `--episodes` lists only with `--csv` or
+`--shortest 0`.
+- Any input that gets a report gets its episodes, and no other input does. They come earliest first,
+  each with the limit and verdict of its period in the report.
 - Every loud second is in exactly one episode, and a period's episodes add up to its time above the
   limit. No episode has a second that nobody measured, or one from another period.
 - An episode starts and ends with a loud second, and has no dip that's longer than the chosen one.
   Between two episodes of a period there's always a longer dip or an unmeasured second.
-- An episode's time above, its loudest level and the first second with that level come from its own
-  seconds. Its level is the result of averaging just those.
-- A survey's calls end, and can't panic outside the average, given enough memory.
+- An episode's level, its time above, its loudest level and the first second with that level all come
+  from its own seconds alone.
 
 **The proofs stop** at the average, and at the files. They show which seconds and levels go into each
 average, but not that its floating-point arithmetic is right. They start from a `Plan`, its
@@ -196,8 +206,8 @@ text.
 - The episodes' text and CSV, which episodes are short, and the options and their defaults. Also that
   a refusal of episodes names the same mistake as the report's.
 - That the whole report and the episodes come out the same in any order of rows and files, and with or
-  without `--handover` where nothing overlaps. The proofs of those two stop at which readings count.
-  The option itself and its lines on standard error are only tested too.
+  without `--handover` where nothing overlaps. The proofs show only that the same readings count.
+- The `--handover` option itself, and its lines on standard error.
 - That the years are listed in order, that a night's names aren't repeated, and which mistake the
   message for a refused plan names.
 
