@@ -42,3 +42,36 @@ All the rows below are for example/plan.json, under the header `site,start,secon
    and not refused. The only sign is a section for 2025 in the report.
 6. *The episodes' CSV writes a site named `=1+1` as it is*, and a spreadsheet would run it as a formula.
    That matters only if the plan comes from someone you don't trust.
+
+## 2027-01-08, at fb493dc
+I found no bug. The program is the same as in the review above, so I looked where that one didn't.
+
+**What I tried**
+- 700 random surveys, most without `--handover`, against a second-by-second model of every printed line:
+  site totals, runs of unmeasured periods, the years' late nights, short episodes and the CSV. They had
+  days and nights of one second, boundaries at 00:00 and 24:00, a leap day, and the years 1, 1969 and 9998.
+  All agreed. So did the rounding of every hundredth of a decibel from 0.15 to 200.04.
+- 12,000 randomly damaged CSV files. Each was refused, or read as Python's reader reads it, with no row lost.
+- Files as other tools save them (all quoted, an index column, `NA`, UTF-16, CR endings), and names in
+  Marathi, with joiners, quotes or control characters, in every kind of output.
+- Odd file names, 2,000 files with 64 descriptors, a stalled writer or reader, a limit on the output's
+  size, and the program's output as its own input.
+- Larger inputs. A 2.2 GB file of 35 million rows took 16 s and 6.4 GB, and listing 1.3 million episodes
+  took 4 s. Ten years with 600 extensions took 3 s at 1,000 sites, and 37 s and 3.6 GB at 10,000.
+- The library from another project: a copied survey, a refused `add`, a report after each of 14,400
+  readings, and one steady sound given whole or in 5,000 overlapping pieces, at each of the 2,000 levels.
+
+**For the owner to decide.** These follow the written rules too, and are for example/plan.json.
+1. *Midnight written as 12:00 extends the whole night.* `Shivaji Park,2026-09-25 22:00,28800,52` is OVER
+   from midnight, with 360 minutes above. If that night's residential extension runs until
+   `2026-09-26 12:00`, it's "within", with none, and there's no warning. An extension may run on through
+   the next day, and the list of late nights doesn't show its hours. The only sign is the period's 06:00.
+2. *With `--handover`, starts that have lost their seconds hide the noise.* A spreadsheet can save
+   23:00:17 as 23:00. An hour of one-second rows at 80, with one a minute at 38, is one episode at 79.9.
+   Without the seconds, each minute's quietest row takes over. That gives 38.0 dB in 1.00 measured
+   minutes and no episode, and the number on standard error is just 60. Without the option, it's refused.
+3. *If standard error can't be written, the warning of an overlap is lost, and the exit code is 0*, as
+   with `--handover` and `2>/dev/full`. README.md's "3 if output was lost" holds only for standard output.
+4. *Some blank rows stop the run.* An empty line is skipped, and so is `,,,` after a header of four
+   columns. But a line with just a space, or `,,`, exits with 1: `a row has a different number of cells
+   than the header`. The message names the line, and nothing is lost.
