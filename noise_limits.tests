@@ -126,3 +126,13 @@ test "a caller who doesn't ask for handovers is refused" {
   expect shifts.report() fails :measured_twice("KEM Hospital", _)
   expect shifts.episodes() fails :measured_twice("KEM Hospital", _)
 }
+
+test "a caller's plan is refused if an extension ends after its night" {
+  plan = parse_plan(example_plan.utf8_lossy().replace("2026-11-08 24:00", "2026-11-09 12:00"))
+  _ = Survey(plan) catch problem {
+    expect "{problem}" == `the extension "Diwali" runs on after its night ends (midnight is 24:00)`
+    return
+  }
+
+  panic("the plan was accepted")
+}

@@ -613,3 +613,63 @@ test "an overlap is told with its site's whole name, which can't control the ter
     expect handed_over(two_shifts.replace("KEM Hospital", cell)).stderr == told(shown, 300)
   })
 }
+
+// The example's plan, with another end for Anant Chaturdashi in the residential zone.
+fn plan_until(end: Str) -> List<u8> { example_plan.replace("2026-09-25 24:00", end) }
+
+fn runs_on(name: Str) -> CommandResult {
+  refused(1, "plan.json: the extension \"{name}\" runs on after its night ends (midnight is 24:00)")
+}
+
+const park_all_night = header + "Shivaji Park,2026-09-25 22:00,28800,52\n"
+
+test "an extension that ends after its night is refused" with scenarios {
+  end = each("2026-09-26 12:00", "2026-09-26 06:00:01", "2026-09-26 22:00")
+  with_tool(() => {
+    write_file("plan.json", plan_until(end))
+    write_file("readings.csv", park_all_night)
+    expect run_command("plan.json readings.csv") == runs_on("Anant Chaturdashi")
+  })
+}
+
+test "an extension that ends after its night is refused, though it wouldn't be granted"
+    with scenarios {
+  with_tool(() => {
+    write_file("plan.json", example_plan.replace("2026-11-08 24:00", "2026-11-09 12:00"))
+    expect run_command("plan.json readings.csv") == runs_on("Diwali")
+  })
+}
+
+test "an extension may end just as the day starts" with scenarios {
+  with_tool(() => {
+    write_file("plan.json", plan_until("2026-09-26 06:00"))
+    expect site_section("Shivaji Park", park_all_night) == """
+      Shivaji Park (residential): 52.0 dB in 480.00 measured minutes, 0.00 of them above the limit
+      Period     From              Until             Measured  Level  Limit  Minutes above  Verdict
+      extension  2026-09-25 22:00  2026-09-26 06:00      100%   52.0   55.0           0.00  within
+      """
+  })
+}
+
+test "an extension may start in the daytime" with scenarios {
+  with_tool(() => {
+    write_file("plan.json", example_plan.replace("2026-11-08 22:00", "2026-11-08 06:00"))
+    expect run_command("plan.json readings.csv")
+      == CommandResult { stdout: example_report.utf8_lossy() }
+  })
+}
+
+test "an extension with hours in several nights, or in none, is refused for that" with scenarios {
+  plan = each(
+    plan_until("2026-09-26 23:00"),
+    plan_until("2026-09-27 12:00"),
+    plan_until("2026-09-25 12:00").replace("2026-09-25 22:00", "2026-09-25 08:00"),
+  )
+  with_tool(() => {
+    write_file("plan.json", plan)
+    expect run_command("plan.json readings.csv") == refused(
+      1,
+      `plan.json: the extension "Anant Chaturdashi" must have hours in exactly one night`,
+    )
+  })
+}
