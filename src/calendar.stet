@@ -21,6 +21,9 @@ pub type Calendar {
   claim every night in @granted { @granted.count(other => other == night) == 1 }
   claim every year: Int { allowance.used_in(@granted, year) <= @nights_per_year }
 
+  // No extension ends later than its night, whether or not it's granted.
+  claim every extension in @extensions { @hours.ends_by_dawn(extension.span) }
+
   // Only a declared night is granted, and one is refused only if earlier ones used up its year.
   claim every night in @granted {
     @extensions.any(extension => @hours.only_night_in(extension.span) == night)

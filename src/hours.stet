@@ -111,6 +111,15 @@ pub spec fn Hours.reaches_night_of(self, date: Date, span: Span) -> Bool {
   any second in span.start..span.end { @is_in_night_of(date, second) }
 }
 
+// The span ends no later than any night that it has hours in.
+pub spec fn Hours.ends_by_dawn(self, span: Span) -> Bool {
+  every date: Date {
+    if @reaches_night_of(date, span) {
+      span.end <= (date.day_number() + 1) * 24 * 3600 + @day_starts
+    }
+  }
+}
+
 // If a span has any second of a night, it has the later of their two starts.
 proof fn first_night_second(hours: Hours, date: Date, span: Span) {
   spec first = max(span.start, date.day_number() * seconds_per_day + hours.night_starts)

@@ -20,6 +20,11 @@ pub fn report_on(plan: Plan, submitted: [Submitted], handover: Bool) -> Report {
   // Sound input always gets a report, and no other input does.
   claim succeeds == (plan.fits_together() and fit_plan(submitted, plan, handover))
 
+  // No report goes by an extension that ends later than its night.
+  claim if succeeds {
+    every extension in plan.extensions { plan.hours.ends_by_dawn(extension.span) }
+  }
+
   // No site is dropped, renamed or moved to another zone.
   claim if succeeds { result.sites.map(one => one.name) == plan.sites.keys() }
   claim if succeeds {
