@@ -22,6 +22,7 @@
 12. An episode never includes a second that nobody measured, or one from another period.
 13. Where no readings overlap, `--handover` changes nothing.
 14. The order of the rows and of the files never changes a report or an episode.
+15. No extension that's accepted ends later than its night.
 
 ## Other rules that a user would notice
 - A boundary's own second belongs to the period that starts there.
@@ -49,7 +50,8 @@
 - If more late nights are declared than a year allows, the earliest are granted. The rest are listed as
   refused, and their hours are judged against the night limit.
 - An extension is used when it's granted, whether or not anyone measured that night.
-- An extension must have hours in exactly one night.
+- An extension must have hours in exactly one night. One that doesn't is named before any that runs on
+  after its night.
 - A zone's extensions that overlap or touch make one period.
 - The parts of a night on either side of an extension are two periods, each averaged and judged by itself.
 - A site's periods run from its earliest row to its latest, gap rows included. A row's end is not one of

@@ -37,6 +37,9 @@ if its reader closed the pipe. Files have to be UTF-8.
 | `day_starts`, `night_starts` | The ordinary boundaries | `06:00`, `22:00` |
 | `min_coverage_percent` | How much of a period has to be measured for a verdict | 75 |
 
+An extension may start in the daytime, but has to end by the time that the next day starts, even if it
+wouldn't be granted. So midnight typed as `12:00` is refused, by the command and by the library.
+
 **The readings** are one or more CSV files, with rows in any order. Each row gives the `level` in dB
 at a `site` for some `seconds` from its `start`. An empty level is a gap, whose periods are reported
 even if nothing else was measured in them. All times are on the local clock, with no offset:
@@ -144,8 +147,8 @@ once, which may be 0.
 or the episodes that it returns. [src/proved.stet](src/proved.stet) states the main rules.
 
 *Refusals*
-- A plan is refused just if it names a zone with no limits, or has an extension that names no zones
-  or doesn't have hours in exactly one night.
+- A plan is refused just if it names a zone with no limits, or has an extension that names no zones,
+  doesn't have hours in exactly one night, or ends later than that night.
 - Readings and gaps are refused just for an unknown site, a second that's measured twice at one site
   without handovers, or a site's rows that span more than 3,660 days. That last refusal gives the
   site's earliest start and latest end, and comes before any work on its periods.

@@ -5,12 +5,15 @@ import ./hours { Hours }
 import ./local_time { Span, StatedSpan }
 import ./timetable { Kind, Period, Timetable }
 
-// Permission for loudspeakers in some zones, for some hours of one night. Those may begin or end
-// in the daytime, since notices often say "from 6 am to midnight".
+// Permission for loudspeakers in some zones, for some hours of one night. Those may begin in the
+// daytime, since notices often say "from 6 am to midnight".
 pub data Extension { name: Text, zones: List<Text>, span: StatedSpan }
 
 // An extension has no night hours, or has hours in several nights.
 pub data NotOneNight { extension: Text }
+
+// An extension ends in the day after its night, as it does if midnight was typed as 12:00.
+pub data RunsPastNight { extension: Text }
 
 pub type Calendar {
   pub readonly hours: Hours,
@@ -35,7 +38,10 @@ pub type Calendar {
   }
 
 pub fn Calendar.new(hours: Hours, nights_per_year: Size, extensions: [Extension]) -> Calendar {
-  claim fails == extensions.any(extension => hours.only_night_in(extension.span) is none)
+  claim succeeds == every extension in extensions {
+    hours.only_night_in(extension.span) is not none and hours.ends_by_dawn(extension.span)
+  }
+
   claim if succeeds {
     result.hours == hours
       and result.nights_per_year == nights_per_year
@@ -45,6 +51,10 @@ pub fn Calendar.new(hours: Hours, nights_per_year: Size, extensions: [Extension]
   declared = extensions.map(extension => {
     hours.only_night_in(extension.span) else fail NotOneNight { extension: extension.name }
   })
+
+  for extension in extensions {
+    if hours.ends_in_daytime(extension.span) { fail RunsPastNight { extension: extension.name } }
+  }
 
   Calendar {
     hours,

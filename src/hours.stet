@@ -111,6 +111,13 @@ pub spec fn Hours.reaches_night_of(self, date: Date, span: Span) -> Bool {
   any second in span.start..span.end { @is_in_night_of(date, second) }
 }
 
+// Says if the span's last second is in a day.
+pub fn Hours.ends_in_daytime(self, span: StatedSpan) -> Bool {
+  claim if @only_night_in(span) is not none { result == not @ends_by_dawn(span) }
+
+  @is_day(span.end - 1)
+}
+
 // The span ends no later than any night that it has hours in.
 pub spec fn Hours.ends_by_dawn(self, span: Span) -> Bool {
   every date: Date {

@@ -69,6 +69,7 @@ data World {
   allowed: Night,
   coverage: Coverage,
   declared: List<Declared>,
+  may_run_on: Bool = false,       // Whether an extension may be declared to end after its night.
   measured: [List<Measured>; 4],  // Each site has its own.
   failed: List<Failed>,
   dip: Dip,
@@ -78,12 +79,14 @@ data World {
 
 // These lay out the inputs, for both the model and the library.
 
-// An extension may take in the daytime on both sides of its night, but no other night.
+// An extension may take in the daytime before its night, and with `may_run_on` the daytime after
+// it, but no other night.
 fn World.slots_of(self, declared: Declared) -> (Int, Int) {
   midnight = declared.night * slots_per_day
   slot = midnight + @dusk + Int(declared.slot) % (slots_per_day - @dusk + @dawn)
   start = max(slot - (declared.before else 0), midnight + @dawn)
-  end = min(slot + 1 + (declared.after else 0), midnight + slots_per_day + @dusk)
+  latest_end = midnight + slots_per_day + (if @may_run_on { @dusk } else { @dawn })
+  end = min(slot + 1 + (declared.after else 0), latest_end)
   (start, end)
 }
 
@@ -127,6 +130,10 @@ fn span(start: Int, end: Int) -> Span {
 // The model.
 
 fn World.is_declared(self, night: Int) -> Bool { @declared.any(one => one.night == night) }
+
+fn World.runs_on(self, declared: Declared) -> Bool {
+  @slots_of(declared).1 > (declared.night + 1) * slots_per_day + @dawn
+}
 
 fn World.is_granted(self, night: Int) -> Bool {
   earlier =
@@ -330,16 +337,27 @@ fn compare_with_model(world: World) {
 }
 
 test "a survey agrees with the model" (world: World) {
-  compare_with_model(World { ..world, handover: false })
+  compare_with_model(World { ..world, handover: false, may_run_on: false })
 }
 
 test "a survey with handovers agrees with the model" (world: World) {
-  compare_with_model(World { ..world, handover: true })
+  compare_with_model(World { ..world, handover: true, may_run_on: false })
+}
+
+test "a plan is refused just if an extension ends after its night" (drawn: World) {
+  world = World { ..drawn, may_run_on: true }
+  expected = world.declared.first_where(one => world.runs_on(one))
+  _ = Survey(world.plan()) catch problem {
+    expect expected is some(first) and problem == :runs_past_night(first.name.name)
+    return
+  }
+
+  expect expected is none
 }
 
 test "handovers change nothing where no readings overlap" (world: World) {
-  plain = World { ..world, handover: false }.survey()
-  asked = World { ..world, handover: true, reliefs: [] }.survey()
+  plain = World { ..world, handover: false, may_run_on: false }.survey()
+  asked = World { ..world, handover: true, may_run_on: false, reliefs: [] }.survey()
   expect asked.report() == plain.report() and asked.episodes() == plain.episodes()
 }
 

@@ -1,7 +1,7 @@
 // The heart of the library. Make a Survey from a Plan, add the readings and the gaps, and ask for
 // its Report or its episodes.
 import ./assessment { Coverage, Limits }
-import ./calendar { Calendar, Extension, YearUsage }
+import ./calendar { Calendar, Extension, NotOneNight, RunsPastNight, YearUsage }
 import ./episode { Episode, are_site_episodes, default_dip }
 import ./handover { counted, hand_over, never_overlap, overlap_seconds, seconds_measured_twice }
 import ./hours { Hours }
@@ -33,6 +33,7 @@ pub type Problem =
   | unknown_site(site: Text)
   | measured_twice(site: Text, at: Time)
   | too_many_days(site: Text, start: Time, end: Time)
+  | runs_past_night(extension: Text)
 
 pub Problem is Shown {
   fn text(self) -> Text {
@@ -42,6 +43,8 @@ pub Problem is Shown {
       :no_zones(extension) => "the extension \"{extension}\" names no zones"
       :not_one_night(extension) =>
         "the extension \"{extension}\" must have hours in exactly one night"
+      :runs_past_night(extension) =>
+        "the extension \"{extension}\" runs on after its night ends (midnight is 24:00)"
       :unknown_site(name) => "the site \"{name}\" isn't in the plan"
       :measured_twice(name, at) => "two readings at \"{name}\" both cover {local_time.format(at)}"
       :too_many_days(name, start, end) =>
@@ -80,7 +83,10 @@ pub fn Survey.new(plan: Plan, handover: Bool = false) -> Survey fails Problem {
   }
 
   calendar = Calendar(plan.hours, plan.extensions_per_year, plan.extensions) catch e {
-    fail :not_one_night(e.extension)
+    match e {
+      NotOneNight(refused) => fail :not_one_night(refused.extension)
+      RunsPastNight(refused) => fail :runs_past_night(refused.extension)
+    }
   }
 
   var sites = Map<Text, Site>()
@@ -262,12 +268,14 @@ fn Survey.series_of(self, readings: [Reading]) -> Series {
   if @handover { Series(hand_over(readings)) } else { Series(readings) }
 }
 
-// Every zone that's named has limits, and each extension has a zone and exactly one night.
+// Every zone that's named has limits, and each extension has a zone and exactly one night, which it
+// doesn't outlast.
 pub spec fn Plan.fits_together(self) -> Bool {
   (every _, zone in @sites { @zones.has(zone) }) and every extension in @extensions {
     not extension.zones.is_empty()
       and extension.zones.all(zone => @zones.has(zone))
       and @hours.only_night_in(extension.span) is not none
+      and @hours.ends_by_dawn(extension.span)
   }
 }
 
