@@ -136,3 +136,13 @@ test "a caller's plan is refused if an extension ends after its night" {
 
   panic("the plan was accepted")
 }
+
+test "a caller's survey takes any number of readings that start together" {
+  var meters = Survey(parse_plan(example_plan.utf8_lossy()), handover: true)
+  rows = "KEM Hospital,2026-09-25 23:00,60,70\n".repeat(3)
+  for entry in parse_readings("site,start,seconds,level\n" + rows) {
+    meters.add(entry.site, entry.reading else panic("each row has a level"))
+  }
+
+  expect meters.report().sites[2].findings.level == 70
+}

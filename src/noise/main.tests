@@ -673,3 +673,42 @@ test "an extension with hours in several nights, or in none, is refused for that
     )
   })
 }
+
+const two_at_one_start = header + """
+  KEM Hospital,2026-09-25 23:00,1,80
+  KEM Hospital,2026-09-25 23:00,1,
+  Shivaji Park,2026-09-25 23:00,1,60
+  KEM Hospital,2026-09-25 23:00,1,38
+
+  """
+
+fn lost_seconds(file: Str, line: Int, name: Str, start: Str) -> CommandResult {
+  refused(
+    1,
+    "{file}: line {line}: three readings at \"{name}\" start at {start}, "
+      + "so the starts may have lost their seconds",
+  )
+}
+
+test "with --handover, a file with three readings that start together is refused" with scenarios {
+  rows = two_at_one_start.replace(",38", each(",38", ",80"))
+  options = each("--handover", "--handover --episodes", "--handover --episodes --csv")
+  with_tool(() => {
+    write_file("hour.csv", rows + "KEM Hospital,2026-09-25 23:00,1,80")
+    expect run_command("{options} plan.json hour.csv")
+      == lost_seconds("hour.csv", 6, "KEM Hospital", "2026-09-25 23:00")
+    expect run_command("plan.json hour.csv")
+      == refused(1, `two readings at "KEM Hospital" both cover 2026-09-25 23:00`)
+  })
+}
+
+test "two readings may start together in a file, however often it's given" with scenarios {
+  times = each(1, 3)
+  with_tool(() => {
+    write_file("hour.csv", two_at_one_start)
+    ran = run_command("--handover plan.json" + " hour.csv".repeat(times))
+    expect ran.exit_code == 0
+    expect section(ran, "KEM Hospital").lines()[0]
+      == "KEM Hospital (silence): 38.0 dB in 0.02 measured minutes, 0.00 of them above the limit"
+  })
+}
