@@ -712,3 +712,57 @@ test "two readings may start together in a file, however often it's given" with 
       == "KEM Hospital (silence): 38.0 dB in 0.02 measured minutes, 0.00 of them above the limit"
   })
 }
+
+table Place | spelled: Str {
+  park      | "Shivaji Park"
+  hospital  | "KEM Hospital"
+}
+
+// Few values, so that rows often start together, or only a second or a day apart.
+table Start | shown: Str            | also_typed: Str {
+  midnight  | "2026-09-26 00:00"    | "2026-09-25 24:00"
+  just_past | "2026-09-26 00:00:01" | "2026-09-26T00:00:01"
+  next_day  | "2026-09-27 00:00"    | "2026-09-27 00:00:00"
+}
+
+type Few = Int where 1 <= it <= 3
+
+// A row with no loudness is a gap.
+data Logged { place: Place, start: Start, is_retyped: Bool, seconds: Few, loudness: Few? }
+
+fn file_of(rows: [Logged]) -> Text {
+  header
+    + rows
+      .map(row => {
+        start = if row.is_retyped { row.start.also_typed } else { row.start.shown }
+        level = if row.loudness is some(loudness) { "{30 * loudness}" } else { "" }
+        "{row.place.spelled},{start},{row.seconds},{level}\n"
+      })
+      .join("")
+}
+
+fn has_three_together(rows: [Logged]) -> Bool {
+  readings = rows.filter(row => row.loudness is not none)
+  readings.group_by(row => (row.place, row.start)).any((_, together) => together.size >= 3)
+}
+
+test "with --handover, files are refused just if one has three readings that start together" (
+  first: List<Logged>,
+  second: List<Logged>,
+) with scenarios {
+  with_tool(() => {
+    write_file("a.csv", file_of(first))
+    write_file("b.csv", file_of(second))
+    ran = run_command("--handover plan.json a.csv b.csv a.csv")
+    for (file, rows) in [("a.csv", first), ("b.csv", second)] {
+      for index, row in rows {
+        if has_three_together(rows[..index + 1]) {
+          expect ran == lost_seconds(file, index + 2, row.place.spelled, row.start.shown)
+          return
+        }
+      }
+    }
+
+    expect ran.exit_code == 0
+  })
+}
