@@ -37,6 +37,7 @@
   they're identical.
 - With it, a second has the level of the reading that started last, of those that cover it, and of the
   quietest if several started together. A reading that counts again is still as old as its own start.
+- Three readings with one start are looked for once a file has no other mistake in its rows.
 - The seconds measured more than once are counted from the readings as they were given, identical ones
   included, and never from a gap row. They're told after the output, and not if any of that was lost.
 - A gap row may overlap readings and other gaps. The reading counts, as another meter may have taken it.

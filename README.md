@@ -118,6 +118,12 @@ first one stops:
 - A gap row takes over from nothing.
 - Levels, coverage, minutes above, verdicts and episodes all go by the readings as they are after that.
 
+One file may have at most two readings that start in the same second at one site, whatever their
+lengths and levels. More suggest that a spreadsheet saved 23:00:17 as 23:00, which would leave only each
+minute's quietest row. So `--handover` refuses that file, and names the first line that makes a third.
+Gap rows don't count, and each file is counted by itself, so three meters that start together need more
+than one file. The library has no such limit.
+
 An overlap may also be a mistyped date or site. So after its output, a run that succeeds writes a line
 like the last one above to standard error, for each site that has an overlap, in the plan's order. A
 second is in that number once, however many readings cover it. The exit code is still 0.
@@ -210,7 +216,7 @@ text.
   a refusal of episodes names the same mistake as the report's.
 - That the whole report and the episodes come out the same in any order of rows and files, and with or
   without `--handover` where nothing overlaps. The proofs show only that the same readings count.
-- The `--handover` option itself, and its lines on standard error.
+- The `--handover` option itself, its refusal of three readings with one start, and its lines on standard error.
 - That the years are listed in order, that a night's names aren't repeated, and which mistake the
   message for a refused plan names.
 

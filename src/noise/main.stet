@@ -3,7 +3,7 @@
 // The command that drives the library. It's the only module that reads files or prints.
 import cli
 import io
-import noise_limits { Entry, Survey, default_dip, default_shortest }
+import noise_limits { Entry, Survey, Time, default_dip, default_shortest, format_time }
 import system
 
 // Judges sound readings against each zone's day, night and festival limits.
@@ -45,7 +45,7 @@ fn start_survey(file: cli.File, handover: Bool) -> Survey {
   }
 }
 
-fn add_readings(edit survey: Survey, file: cli.File) {
+fn add_readings(edit survey: Survey, file: cli.File, handover: Bool) {
   text = read_text(file)
   entries = noise_limits.parse_readings(text) catch e { fail Failure.invalid_input("{file}: {e}") }
   for entry in entries {
@@ -53,6 +53,28 @@ fn add_readings(edit survey: Survey, file: cli.File) {
       fail Failure.invalid_input("{file}: line {entry.line}: {e}")
     }
   }
+
+  if handover and third_at_one_start(entries) is some(entry) {
+    fail Failure.invalid_input(
+      "{file}: line {entry.line}: three readings at \"{entry.site}\" start at "
+        + "{format_time(entry.span.start)}, so the starts may have lost their seconds"
+    )
+  }
+}
+
+// Finds the first reading that starts in the same second as two earlier ones at its site. If a
+// spreadsheet has dropped the seconds, a handover would keep just each minute's quietest row.
+fn third_at_one_start(entries: [Entry]) -> Entry? {
+  var counts = Map<Text, Map<Time, Int>>()
+  for entry in entries {
+    if entry.reading is none { continue }
+    edit at_site = counts.get_or_insert(entry.site, Map())
+    edit count = at_site.get_or_insert(entry.span.start, 0)
+    count += 1
+    if count == 3 { return entry }
+  }
+
+  none
 }
 
 fn add_entry(edit survey: Survey, entry: Entry) {
@@ -71,7 +93,7 @@ fn output(survey: Survey, options: Options) -> Text {
 
 fn run(options: Options) {
   var survey = start_survey(options.plan, options.handover)
-  for file in options.readings { add_readings(edit survey, file) }
+  for file in options.readings { add_readings(edit survey, file, options.handover) }
   text = output(survey, options) catch e { fail Failure.invalid_input("{e}") }
   io.with_stdout(printer => printer(text)) catch e {
     fail Failure.write_failed("the output is incomplete: {e.text()}")
