@@ -710,6 +710,10 @@ test "two readings may start together in a file, however often it's given" with 
     expect ran.exit_code == 0
     expect section(ran, "KEM Hospital").lines()[0]
       == "KEM Hospital (silence): 38.0 dB in 0.02 measured minutes, 0.00 of them above the limit"
+    expect ran.stderr.ends_with(
+      `"KEM Hospital": 1, the longest stretch from 2026-09-25 23:00 until 2026-09-25 23:00:01`
+        + "\n"
+    )
   })
 }
 
@@ -764,5 +768,43 @@ test "with --handover, files are refused just if one has three readings that sta
     }
 
     expect ran.exit_code == 0
+  })
+}
+
+test "a night that a mistyped date replaced is told as the longest stretch" with scenarios {
+  rows = """
+    KEM Hospital,2026-09-24 22:00,14700,38
+    KEM Hospital,2026-09-25 02:00,14400,44
+    KEM Hospital,2026-09-25 22:00,28800,70
+    KEM Hospital,2026-09-25 22:00,28800,38
+    """
+  with_tool(() => {
+    ran = handed_over(rows)
+    expect section(ran, "KEM Hospital") == """
+      KEM Hospital (silence): 40.4 dB in 960.00 measured minutes, 240.00 of them above the limit
+      Period  From              Until             Measured  Level  Limit  Minutes above  Verdict
+      night   2026-09-24 22:00  2026-09-25 06:00      100%   42.0   40.0         240.00  OVER
+      day     2026-09-25 06:00  2026-09-25 22:00        0%      -   50.0              -  too little data
+      night   2026-09-25 22:00  2026-09-26 06:00      100%   38.0   40.0           0.00  within
+      """
+    expect ran.stderr
+      == `noise: seconds measured more than once at "KEM Hospital": 29100, `
+        + "the longest stretch from 2026-09-25 22:00 until 2026-09-26 06:00\n"
+  })
+}
+
+test "a stretch runs on across periods and readings, and the earlier of two is told"
+    with scenarios {
+  rows = """
+    Shivaji Park,2026-09-26 05:50,600,70
+    Shivaji Park,2026-09-26 05:55,600,44
+    Shivaji Park,2026-09-26 06:00,600,50
+    Shivaji Park,2026-09-26 08:00,600,60
+    Shivaji Park,2026-09-26 08:00,600,60
+    """
+  with_tool(() => {
+    expect handed_over(rows).stderr
+      == `noise: seconds measured more than once at "Shivaji Park": 1200, `
+        + "the longest stretch from 2026-09-26 05:55 until 2026-09-26 06:05\n"
   })
 }
