@@ -808,3 +808,51 @@ test "a stretch runs on across periods and readings, and the earlier of two is t
         + "the longest stretch from 2026-09-26 05:55 until 2026-09-26 06:05\n"
   })
 }
+
+// These lie in 30 seconds around the end of a night, so that they often touch, overlap and tie.
+type Offset = Int where 0 <= it <= 20
+type Length = Int where 1 <= it <= 10
+data Shift { place: Place, offset: Offset, length: Length, is_gap: Bool }
+
+fn near_dawn(offset: Int) -> Text {
+  first = noise_limits.parse_time("2026-09-26 05:59:50") else panic("that's a time")
+  format_time(first + offset)
+}
+
+// Works out a site's line on standard error, second by second.
+fn expected_line(place: Place, shifts: [Shift]) -> Text {
+  readings = shifts.filter(one => one.place == place and not one.is_gap)
+  var total = 0, run = 0, longest = 0, end = 0
+  for second in 0..30 {
+    covering = readings.count(one => one.offset <= second < one.offset + one.length)
+    run = if covering > 1 { run + 1 } else { 0 }
+    if run > 0 { total += 1 }
+    if run > longest {
+      longest = run
+      end = second + 1
+    }
+  }
+
+  if total == 0 { return "" }
+  "noise: seconds measured more than once at \"{place.spelled}\": {total}, "
+    + "the longest stretch from {near_dawn(end - longest)} until {near_dawn(end)}\n"
+}
+
+// Each row has a file of its own, since any number of them may start together.
+test "each site's line has the stretch that a slow search finds" (shifts: List<Shift>)
+    with scenarios {
+  with_tool(() => {
+    write_file("none.csv", header)
+    var command = "--handover plan.json none.csv"
+    for index, one in shifts {
+      level = if one.is_gap { "" } else { "60" }
+      row = "{one.place.spelled},{near_dawn(one.offset)},{one.length},{level}"
+      write_file("{index}.csv", header + row)
+      command += " {index}.csv"
+    }
+
+    ran = run_command(command)
+    expect ran.exit_code == 0
+    expect ran.stderr == expected_line(:park, shifts) + expected_line(:hospital, shifts)
+  })
+}
