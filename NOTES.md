@@ -23,6 +23,7 @@
 13. Where no readings overlap, `--handover` changes nothing.
 14. The order of the rows and of the files never changes a report or an episode.
 15. No extension that's accepted ends later than its night.
+16. Every second of the stretch that I'm shown was measured more than once, and the site has no longer one.
 
 ## Other rules that a user would notice
 - A boundary's own second belongs to the period that starts there.

@@ -109,7 +109,7 @@ first one stops:
     KEM Hospital (silence): 42.0 dB in 480.00 measured minutes, 240.00 of them above the limit
     Period  From              Until             Level  Loudest  Loudest at        Limit  Minutes above  Period's verdict
     night   2026-09-26 02:00  2026-09-26 06:00   44.0     44.0  2026-09-26 02:00   40.0         240.00  OVER
-    noise: seconds measured more than once at "KEM Hospital": 300
+    noise: seconds measured more than once at "KEM Hospital": 300, the longest stretch from 2026-09-26 02:00 until 2026-09-26 02:05
 
 - The reading that starts later takes over, from its first second, whichever file or line it's on.
 - Of readings that start in the same second, the quietest takes over. Identical ones count as one.
@@ -126,7 +126,9 @@ than one file. The library has no such limit.
 
 An overlap may also be a mistyped date or site. So after its output, a run that succeeds writes a line
 like the last one above to standard error, for each site that has an overlap, in the plan's order. A
-second is in that number once, however many readings cover it. The exit code is still 0.
+second is in that number once, however many readings cover it. The stretch is the longest unbroken run
+of those seconds, across periods and readings, or the earliest of equal ones. Look there first for a
+mistyped row. The exit code is still 0.
 
 ## The library
 
@@ -145,7 +147,8 @@ write them as the command does. Those numbers are the defaults.
 
 `Survey(plan, handover: true)` makes a survey whose report and episodes are as with `--handover`.
 `survey.overlaps()` maps each site, in the plan's order, to its seconds that were measured more than
-once, which may be 0.
+once, which may be 0. `survey.overlap_details()` has those `seconds` and the `longest_stretch` of them,
+which is none if there aren't any.
 
 ## What's proved, and what's tested
 

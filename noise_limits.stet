@@ -10,6 +10,7 @@ import ./src/decibels
 import ./src/episode
 import ./src/episodes_csv
 import ./src/episodes_text
+import ./src/handover
 import ./src/hours
 import ./src/local_time
 import ./src/plan_file
@@ -47,6 +48,7 @@ pub type YearUsage = calendar.YearUsage
 pub type LateNight = calendar.LateNight
 pub type SiteEpisodes = survey.SiteEpisodes
 pub type Episode = episode.Episode
+pub type OverlapDetails = handover.OverlapDetails
 
 // Levels and times.
 pub type Decibels = decibels.Decibels

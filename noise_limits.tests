@@ -146,3 +146,24 @@ test "a caller's survey takes any number of readings that start together" {
 
   expect meters.report().sites[2].findings.level == 70
 }
+
+test "a caller gets each site's longest stretch, beside its overlap" {
+  var shifts = Survey(parse_plan(example_plan.utf8_lossy()), handover: true)
+  rows: List<(Str, Str, Level)> = [
+    ("26 05:50", "26 06:00", 70),
+    ("26 05:55", "26 06:05", 44),
+    ("26 06:00", "26 06:10", 50),
+    ("26 08:00", "26 08:10", 60),
+    ("26 08:00", "26 08:10", 60),
+  ]
+  first = each(0..rows.size)
+  for (start, end, level) in rows[first..] + rows[..first] {
+    shifts.add("Shivaji Park", Reading { span: span_of(start, end), level })
+  }
+
+  details = shifts.overlap_details()
+  expect details["Shivaji Park"]
+    == OverlapDetails { seconds: 1200, longest_stretch: span_of("26 05:55", "26 06:05") }
+  expect details["KEM Hospital"] == OverlapDetails { seconds: 0, longest_stretch: none }
+  expect shifts.overlaps()["Shivaji Park"] == 1200
+}

@@ -82,14 +82,18 @@ fn start_of(queue: [Reading], index: Int) -> Int {
   queue.get(index)?.span.start else Int.max_value()
 }
 
-// Counts the seconds that two or more readings cover. Each counts once, however many there are.
-pub fn overlap_seconds(readings: [Reading]) -> Int {
+// How many seconds two or more readings cover, and the longest unbroken stretch of those. Of equal
+// stretches it has the earliest, and if there are no such seconds it has none.
+pub data OverlapDetails { seconds: Int, longest_stretch: Span? }
+
+// Each second counts once, however many readings cover it.
+pub fn overlap_in(readings: [Reading]) -> OverlapDetails {
   claim terminates
   claim never panics
-  claim result == seconds_measured_twice(readings)
+  claim result.seconds == seconds_measured_twice(readings)
 
   queue = in_turn(readings)
-  var total = 0
+  var total = 0, latest: Span? = none, longest: Span? = none
 
   // The latest ends of the seconds that the readings so far cover once, and twice.
   var measured_until = Int.min_value(), counted_until = Int.min_value()
@@ -108,13 +112,21 @@ pub fn overlap_seconds(readings: [Reading]) -> Int {
     if start < end {
       total += end - start
       counted_until = end
+      stretch = if latest is some(last) and last.end == start {
+        Span { start: last.start, end }
+      } else {
+        Span { start, end }
+      }
+
+      latest = stretch
+      if stretch.seconds() > (longest?.seconds() else 0) { longest = stretch }
     }
 
     measured_until = max(measured_until, reading.span.end)
   }
 
   proof one_more_stretch(queue, readings, 0, 0, end_of_time)
-  total
+  OverlapDetails { seconds: total, longest_stretch: longest }
 }
 
 // Each reading takes over from those before it. Only identical ones tie, so the order in which they

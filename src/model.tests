@@ -185,6 +185,25 @@ fn World.expected_overlap(self, site: Site) -> Int {
   @covering(site).count((_, readings) => readings.size > 1) * slot_seconds
 }
 
+// Tries each slot that was measured more than once as a start, earliest first.
+fn World.expected_stretch(self, site: Site) -> Span? {
+  twice = Set.of(@covering(site).filter_map((slot, readings) => {
+    if readings.size > 1 { slot } else { none }
+  }))
+
+  var longest: Span? = none, most = 0
+  for start in twice.keys().sorted() {
+    var end = start
+    while twice.has(end) { end += 1 }
+    if end - start > most {
+      longest = span(start, end)
+      most = end - start
+    }
+  }
+
+  longest
+}
+
 fn World.expected_site(self, site: Site) -> SiteReport {
   heard = @heard(site)
   var reported = Set<Int>()
@@ -334,6 +353,10 @@ fn compare_with_model(world: World) {
 
   expect survey.overlaps().map((name, seconds) => (name, seconds))
     == Site.all.map(site => (Text(site.name), world.expected_overlap(site)))
+  expect survey.overlap_details().map((name, one) => (name, one.seconds, one.longest_stretch))
+    == Site.all.map(
+      site => (Text(site.name), world.expected_overlap(site), world.expected_stretch(site))
+    )
 }
 
 test "a survey agrees with the model" (world: World) {

@@ -3,7 +3,9 @@
 import ./assessment { Coverage, Limits }
 import ./calendar { Calendar, Extension, NotOneNight, RunsPastNight, YearUsage }
 import ./episode { Episode, are_site_episodes, default_dip }
-import ./handover { counted, hand_over, never_overlap, overlap_seconds, seconds_measured_twice }
+import ./handover {
+  OverlapDetails, counted, hand_over, never_overlap, overlap_in, seconds_measured_twice,
+}
 import ./hours { Hours }
 import ./local_time { StatedSpan, Time, seconds_per_day }
 import ./series { Reading, Series, in_order, is_measured, times_measured }
@@ -250,8 +252,15 @@ pub fn Survey.overlaps(self) -> Map<Text, Int> {
   claim every name, entry in @sites { result.get(name) == seconds_measured_twice(entry.readings) }
 
   var overlaps = Map<Text, Int>()
-  for name, entry in @sites { overlaps[name] = overlap_seconds(entry.readings) }
+  for name, entry in @sites { overlaps[name] = overlap_in(entry.readings).seconds }
   overlaps
+}
+
+// Returns what `overlaps` does, with each site's longest stretch of those seconds.
+pub fn Survey.overlap_details(self) -> Map<Text, OverlapDetails> {
+  var details = Map<Text, OverlapDetails>()
+  for name, entry in @sites { details[name] = overlap_in(entry.readings) }
+  details
 }
 
 fn Survey.series_of(self, readings: [Reading]) -> Series {

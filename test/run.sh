@@ -55,6 +55,7 @@ expect_text out 'night   2036-10-01 22:00  2036-10-02 06:00   50.0     50.0  203
 expect_exit 0 "$PROGRAM" --handover plan.json decade.csv readings.csv decade.csv
 expect_text out '50.0 dB in 5270400.00 measured minutes'
 expect_text err 'more than once at "Park": 316224000'
+expect_text err 'the longest stretch from 2026-09-25 22:00 until 2036-10-02 22:00'
 printf 'site,start,seconds,level\nPark,0001-01-01 00:00,1,\nPark,9998-12-31 23:59,60,50\n' > ages.csv
 expect_exit 1 "$PROGRAM" plan.json ages.csv
 expect_text err 'more than 3,660 days, from 0001-01-01 00:00 to 9999-01-01 00:00'

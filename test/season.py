@@ -9,8 +9,8 @@ import random
 import re
 import subprocess
 import tempfile
-from collections import Counter
 from datetime import datetime, timedelta
+from itertools import groupby
 
 FIRST_DAY = datetime(2026, 9, 14)
 DAYS = 12
@@ -61,6 +61,17 @@ def episode_cells(day, heard, loud, limit):
             f"{at(loudest_at)},{limit:.1f},{len(loud)}")
 
 
+def overlap_line(zone, seconds):
+    """Returns what's told of a site if all of these seconds, in order, are measured twice."""
+    def at(second):
+        return f"{FIRST_DAY + timedelta(seconds=second)}".removesuffix(":00")
+
+    runs = groupby(enumerate(seconds), lambda pair: pair[1] - pair[0])
+    longest = max(([second for _, second in run] for _, run in runs), key=len)
+    return (f'noise: seconds measured more than once at "{zone}": {len(seconds)}, '
+            f"the longest stretch from {at(longest[0])} until {at(longest[-1] + 1)}\n")
+
+
 plan = {
     "extensions_per_year": ALLOWED,
     "zones": ZONES,
@@ -73,6 +84,7 @@ plan = {
 
 rng = random.Random(1)
 readings, expected, expected_episodes = [], [], []
+measured = {zone: [] for zone in ZONES}
 for zone in ZONES:
     for day in range(DAYS):
         for kind, start, end, limit in periods(zone, day):
@@ -85,6 +97,7 @@ for zone in ZONES:
                     at = FIRST_DAY + timedelta(days=day, seconds=second)
                     readings.append(f"{zone},{at},1,{heard[second]}\n")
 
+            measured[zone] += [day * 86400 + second for second in heard]
             levels = list(heard.values())
             average = average_of(levels)
             percent = len(levels) * 100 // len(seconds)
@@ -108,9 +121,7 @@ with tempfile.TemporaryDirectory() as scratch:
     report = subprocess.check_output(command, cwd=scratch, text=True)
     episodes = subprocess.check_output(command + ["--episodes", "--csv"], cwd=scratch, text=True)
 
-    measured = Counter(row.split(",")[0] for row in readings)
-    told = "".join(f'noise: seconds measured more than once at "{zone}": {measured[zone]}\n'
-                   for zone in ZONES)
+    told = "".join(overlap_line(zone, measured[zone]) for zone in ZONES)
     for options, once in [([], report), (["--episodes", "--csv"], episodes)]:
         twice = subprocess.run(command + ["readings.csv", "--handover"] + options,
                                cwd=scratch, text=True, capture_output=True, check=True)

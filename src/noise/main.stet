@@ -104,10 +104,12 @@ fn run(options: Options) {
 
 // An overlap may be a mistyped date or site, and not a handover.
 fn report_overlaps(survey: Survey) {
-  for name, seconds in survey.overlaps() {
-    if seconds > 0 {
-      log("seconds measured more than once at \"{name}\": {seconds}")
-    }
+  for name, overlap in survey.overlap_details() {
+    stretch = overlap.longest_stretch else continue
+    log(
+      "seconds measured more than once at \"{name}\": {overlap.seconds}, "
+        + "the longest stretch from {format_time(stretch.start)} until {format_time(stretch.end)}"
+    )
   }
 }
 

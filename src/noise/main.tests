@@ -461,8 +461,10 @@ test "episodes are refused with the report's message, and nothing is printed" wi
   })
 }
 
-fn told(name: Str, seconds: Int) -> Text {
-  "noise: seconds measured more than once at \"{name}\": {seconds}\n"
+// The stretch is in September 2026.
+fn told(name: Str, seconds: Int, start: Str, end: Str) -> Text {
+  "noise: seconds measured more than once at \"{name}\": {seconds}, "
+    + "the longest stretch from 2026-09-{start} until 2026-09-{end}\n"
 }
 
 // Runs --handover on the rows, and checks that their order doesn't matter.
@@ -488,7 +490,7 @@ test "the next volunteer takes over with --handover, and is refused without it" 
       Period  From              Until             Measured  Level  Limit  Minutes above  Verdict
       night   2026-09-25 22:00  2026-09-26 06:00      100%   42.0   40.0         240.00  OVER
       """
-    expect ran.stderr == "noise: seconds measured more than once at \"KEM Hospital\": 300\n"
+    expect ran.stderr == told("KEM Hospital", 300, "26 02:00", "26 02:05")
     expect run_command("plan.json {each("rows.csv", "reversed.csv")}")
       == refused(1, `two readings at "KEM Hospital" both cover 2026-09-26 02:00`)
   })
@@ -503,7 +505,7 @@ test "an episode ends where a quieter reading takes over" with scenarios {
       Period  From              Until             Level  Loudest  Loudest at        Limit  Minutes above  Period's verdict
       night   2026-09-26 01:00  2026-09-26 01:05   70.0     70.0  2026-09-26 01:00   45.0           5.00  too little data
       """
-    expect ran.stderr == told("Shivaji Park", 300)
+    expect ran.stderr == told("Shivaji Park", 300, "26 01:05", "26 01:10")
   })
 }
 
@@ -530,7 +532,7 @@ test "of two meters' one-second rows the quieter counts, whichever file is first
       stdout: csv_header
         + "KEM Hospital,silence,night,2026-09-25 23:00:00,2026-09-25 23:00:04,73.4,76.0,"
         + "2026-09-25 23:00:03,40.0,4,too little data\n",
-      stderr: told("KEM Hospital", 2),
+      stderr: told("KEM Hospital", 2, "25 23:00:01", "25 23:00:03"),
     }
   })
 }
@@ -549,7 +551,7 @@ test "three readings hand over in turn, across a boundary" with scenarios {
       day        2026-09-25 06:00  2026-09-25 22:00        1%   77.4   65.0          10.00  too little data
       extension  2026-09-25 22:00  2026-09-26 01:00       11%   75.7   75.0          15.00  too little data
       """
-    expect ran.stderr == told("Lalbaug Market", 1200)
+    expect ran.stderr == told("Lalbaug Market", 1200, "25 21:55", "25 22:15")
   })
 }
 
@@ -557,8 +559,9 @@ test "the example's output is the same with --handover, however often it's given
   (options, expected) =
     each(("--handover", example_report), ("--handover --episodes", example_episodes))
   times = each(1, 2, 3)
-  overlaps =
-    told("Lalbaug Market", 14400) + told("Shivaji Park", 53400) + told("KEM Hospital", 28800)
+  overlaps = told("Lalbaug Market", 14400, "25 21:30", "26 01:30")
+    + told("Shivaji Park", 53400, "25 22:30", "26 06:00")
+    + told("KEM Hospital", 28800, "25 22:00", "26 06:00")
   with_tool(() => {
     expect run_command("{options} plan.json" + " readings.csv".repeat(times)) == CommandResult {
       stdout: expected.utf8_lossy(),
@@ -577,7 +580,7 @@ test "a gap row takes over from nothing, and isn't an overlap" with scenarios {
 }
 
 test "a one-minute check doesn't cost an all-night reading the rest of its night" with scenarios {
-  start = each("22:00", "23:00")
+  (start, end) = each(("22:00", "22:01"), ("23:00", "23:01"))
   rows = "KEM Hospital,2026-09-25 22:00,28800,60\nKEM Hospital,2026-09-25 {start},60,38"
   with_tool(() => {
     ran = handed_over(rows)
@@ -586,7 +589,7 @@ test "a one-minute check doesn't cost an all-night reading the rest of its night
       Period  From              Until             Measured  Level  Limit  Minutes above  Verdict
       night   2026-09-25 22:00  2026-09-26 06:00      100%   60.0   40.0         479.00  OVER
       """
-    expect ran.stderr == told("KEM Hospital", 60)
+    expect ran.stderr == told("KEM Hospital", 60, "25 {start}", "25 {end}")
   })
 }
 
@@ -610,7 +613,8 @@ test "an overlap is told with its site's whole name, which can't control the ter
     each((long, long, long), (Text(`a\u001b`), Text("a\u{1b}"), Text(`a\x1b`)))
   with_tool(() => {
     write_file("plan.json", example_plan.replace("KEM Hospital", in_plan))
-    expect handed_over(two_shifts.replace("KEM Hospital", cell)).stderr == told(shown, 300)
+    expect handed_over(two_shifts.replace("KEM Hospital", cell)).stderr
+      == told(shown, 300, "26 02:00", "26 02:05")
   })
 }
 
