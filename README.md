@@ -168,6 +168,8 @@ or the episodes that it returns. [src/proved.stet](src/proved.stet) states the m
   the level of the newest reading that covers it, or of the quietest if several started together.
 - The order of the rows never changes which readings count. Nor do handovers, if no readings overlap.
 - A site's overlap is the number of seconds that two or more of its own readings cover.
+- A site with an overlap has a longest stretch, and two or more of its own readings cover every second
+  of it. The site has no longer one, and no earlier one that's as long.
 
 *Periods and extensions*
 - Every site is reported, in the plan's order, from its own readings and gaps and no others.

@@ -91,6 +91,7 @@ pub fn overlap_in(readings: [Reading]) -> OverlapDetails {
   claim terminates
   claim never panics
   claim result.seconds == seconds_measured_twice(readings)
+  claim is_longest_stretch(result.longest_stretch, readings)
 
   queue = in_turn(readings)
   var total = 0, latest: Span? = none, longest: Span? = none
@@ -99,6 +100,9 @@ pub fn overlap_in(readings: [Reading]) -> OverlapDetails {
   var measured_until = Int.min_value(), counted_until = Int.min_value()
   for index, reading in queue {
     invariant total == seconds_measured_twice(queue[..index])
+    invariant is_longest_stretch(longest, queue[..index])
+    invariant is_latest_stretch(latest, queue[..index])
+    invariant counted_until == (latest?.end else Int.min_value())
     invariant every second: Int {
       if second >= start_of(queue, index) {
         (times_measured(queue[..index], second) >= 1) == (second < measured_until)
@@ -118,6 +122,7 @@ pub fn overlap_in(readings: [Reading]) -> OverlapDetails {
         Span { start, end }
       }
 
+      proof only_latest_grows(queue[..index], queue[..index + 1], stretch)
       latest = stretch
       if stretch.seconds() > (longest?.seconds() else 0) { longest = stretch }
     }
@@ -158,6 +163,34 @@ pub spec fn seconds_measured_twice(readings: [Reading]) -> Int {
 
 spec fn measured_twice_before(readings: [Reading], until: Int) -> Int {
   range_list(start_of_time, until).count(second => times_measured(readings, second) >= 2)
+}
+
+pub spec fn OverlapDetails.describes(self, readings: [Reading]) -> Bool {
+  @seconds == seconds_measured_twice(readings) and is_longest_stretch(@longest_stretch, readings)
+}
+
+// Every second of the span was measured more than once.
+pub spec fn is_stretch(span: Span, readings: [Reading]) -> Bool {
+  every second in span.start..span.end { times_measured(readings, second) >= 2 }
+}
+
+// No stretch is longer, and none as long is earlier. There's none only if no readings overlap.
+pub spec fn is_longest_stretch(found: Span?, readings: [Reading]) -> Bool {
+  longest = found else return never_overlap(readings)
+  is_stretch(longest, readings) and every other: Span {
+    if is_stretch(other, readings) {
+      other.end - other.start < longest.end - longest.start
+        or (other.end - other.start == longest.end - longest.start and longest.start <= other.start)
+    }
+  }
+}
+
+// The stretch can't be made to start any earlier, and there's no other after it.
+spec fn is_latest_stretch(found: Span?, readings: [Reading]) -> Bool {
+  latest = found else return never_overlap(readings)
+  is_stretch(latest, readings)
+    and times_measured(readings, latest.start - 1) < 2
+    and every second: Int { second < latest.end or times_measured(readings, second) < 2 }
 }
 
 // The part is from one of the readings, and any other that shares a second with it gives way.
@@ -247,4 +280,18 @@ proof fn one_more_stretch(before: [Reading], after: [Reading], start: Int, end: 
   decreases until - start_of_time
 
   if until > start_of_time { one_more_stretch(before, after, start, end, until - 1) }
+}
+
+// If the latest stretch has every second that is newly measured twice, it holds any new stretch.
+proof fn only_latest_grows(before: [Reading], after: [Reading], latest: Span) {
+  require is_latest_stretch(latest, after)
+  require every second: Int {
+    latest.has(second) or times_measured(before, second) >= 2 or times_measured(after, second) < 2
+  }
+
+  claim every other: Span {
+    if is_stretch(other, after) {
+      is_stretch(other, before) or (latest.start <= other.start and other.end <= latest.end)
+    }
+  }
 }

@@ -5,7 +5,9 @@ import time { Date }
 import ./calendar { Calendar, YearUsage }
 import ./decibels { Level }
 import ./episode { are_site_episodes, during }
-import ./handover { counted, hand_over, never_overlap, same_in_any_order, seconds_measured_twice }
+import ./handover {
+  OverlapDetails, counted, hand_over, never_overlap, same_in_any_order, seconds_measured_twice,
+}
 import ./local_time { StatedSpan }
 import ./series { Reading, in_order, is_loud, is_measured, seconds_in, times_measured }
 import ./site { are_within_max_days, spans_of }
@@ -207,6 +209,23 @@ pub fn overlaps_on(plan: Plan, submitted: [Submitted], handover: Bool) -> Map<Te
   }
 
   survey_of(plan, submitted, handover).overlaps()
+}
+
+// Every second of a site's stretch was measured more than once there, and it has no longer one.
+pub fn overlap_details_on(
+  plan: Plan,
+  submitted: [Submitted],
+  handover: Bool,
+) -> Map<Text, OverlapDetails> {
+  claim succeeds == (plan.fits_together() and submitted.all(one => plan.sites.has(one.site)))
+  claim if succeeds { result.keys() == plan.sites.keys() }
+  claim if succeeds {
+    every name, _ in plan.sites {
+      result.get(name) is some(found) and found.describes(readings_at(submitted, name))
+    }
+  }
+
+  survey_of(plan, submitted, handover).overlap_details()
 }
 
 // In whatever order the rows are given, a site's figures go by the same readings, with handovers

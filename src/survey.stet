@@ -258,6 +258,13 @@ pub fn Survey.overlaps(self) -> Map<Text, Int> {
 
 // Returns what `overlaps` does, with each site's longest stretch of those seconds.
 pub fn Survey.overlap_details(self) -> Map<Text, OverlapDetails> {
+  claim terminates
+  claim never panics
+  claim result.keys() == @sites.keys()
+  claim every name, entry in @sites {
+    result.get(name) is some(found) and found.describes(entry.readings)
+  }
+
   var details = Map<Text, OverlapDetails>()
   for name, entry in @sites { details[name] = overlap_in(entry.readings) }
   details
