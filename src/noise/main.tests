@@ -860,3 +860,32 @@ test "each site's line has the stretch that a slow search finds" (shifts: List<S
     expect ran.stderr == expected_line(:park, shifts) + expected_line(:hospital, shifts)
   })
 }
+
+const one_loud_minute =
+  "KEM Hospital (silence): 70.0 dB in 1.00 measured minutes, 1.00 of them above the limit"
+
+test "spaces and tabs beside a quoted cell are ignored, in the header too" with scenarios {
+  readings = """
+    "site", "start", "seconds", "level"
+    "KEM Hospital" , "2026-09-25 23:00", 60, "70"
+    """
+  padded = readings.replace(", ", each(", ", "\t,\t"))
+  with_tool(() => {
+    expect site_section("KEM Hospital", padded).lines()[0] == one_loud_minute
+  })
+}
+
+test "a quote after a space hides no rows" with scenarios {
+  with_tool(() => {
+    write_file(
+      "readings.csv",
+      """
+        site,start,seconds,level,note
+        KEM Hospital,2026-09-25 23:00,60,70, "drums
+        KEM Hospital,2026-09-25 23:01,60,90, stop"
+        """,
+    )
+    ran = run_command("plan.json readings.csv")
+    expect ran.exit_code == 1 and ran.stdout.is_empty() and ran.stderr.contains("line 2")
+  })
+}
