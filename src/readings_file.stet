@@ -26,12 +26,20 @@ data Row is csv.Csv { site: Text, start: Text, seconds: Int, level: Text? }
 
 // Returns the rows in the file's order.
 pub fn parse(text: Str) -> List<Entry> {
+  if not text.has('"') { return read_rows(text) }
+  strict = csv.repair(text, ',', csv.Leniency { trim_around_quotes: true })
+
   // Two stray quotes would make one cell of the rows between them, and can't be told from a note of
   // several lines. This comes first, as the reader may blame a later line or the number of cells.
-  if text.has('"') and text.lines().find_where(has_broken_cell) is some(index) {
+  if strict.lines().find_where(has_broken_cell) is some(index) {
     fail InvalidRow { line: index + 1, fault: :line_break }
   }
 
+  read_rows(strict)
+}
+
+// The text has no cell that runs over several lines, and no spaces around a quoted one.
+fn read_rows(text: Str) -> List<Entry> {
   var rows = csv.named_reader(text, ','), entries = List<Entry>()
   rows.rename_columns(name => name.trim().lower_ascii())
   if not csv.column_names<Row>().all(name => rows.names.has(name)) {

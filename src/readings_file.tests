@@ -47,11 +47,12 @@ test "a row that was cut short isn't taken for a gap" {
   expect parse("{header}Park,2026-09-25 22:00,60") fails csv.ParseError { line: 2, .. }
 }
 
-table Site | cell: Str       | spelled: Str {
-  park     | "Park"          | "Park"
-  quoted   | `"Dadar, West"` | "Dadar, West"
-  spaced   | " park  lane "  | "park  lane"
-  unnamed  | ""              | ""
+table Site | cell: Str                          | spelled: Str {
+  park     | "Park"                             | "Park"
+  quoted   | `"Dadar, West"`                    | "Dadar, West"
+  padded   | " \t\"Dadar, \"\" , \"\"West\"\t " | `Dadar, " , "West`
+  spaced   | " park  lane "                     | "park  lane"
+  unnamed  | ""                                 | ""
 }
 
 type Copies = Int where 1 <= it <= 2
@@ -81,7 +82,7 @@ table Key | typed: Str {
   comma   | ","
 }
 
-type Keys = List<Key> where it.size <= 2
+type Keys = List<Key> where it.size <= 3
 
 fn note_text(keys: Keys) -> Text { keys.map(key => key.typed).join("") }
 
@@ -124,7 +125,8 @@ test "a line break in any cell is refused, at the line where its row begins" {
   ]
   line = each(2, 3, 5, 7)
   var cells = lines[line - 1].split(',').map(cell => Text(cell))
-  cells[each(0..5)] = each(Break.all).cell
+  padding = each("", " \t")
+  cells[each(0..5)] = "{padding}{each(Break.all).cell}{padding}"
   lines[line - 1] = cells.join(",")
   _ = parse(lines.join(each("\n", "\r\n"))) catch e {
     expect "{e}" == "line {line}: a cell can't have a line break, so look for a stray quote"
@@ -138,5 +140,13 @@ test "a quote that doesn't start a cell is refused for what it is" {
   expect parse("{header}Park 12\",2026-09-25 22:00,60,50\n") fails csv.ParseError {
     line: 2,
     kind: :bare_quote,
+  }
+}
+
+test "spaces don't join a quoted cell to what follows it" {
+  level = each(`"7" 0`, `"7" "0"`, ` "7" "0" `)
+  expect parse("{header}Park,2026-09-25 22:00,60,{level}\n") fails csv.ParseError {
+    line: 2,
+    kind: :text_after_quote,
   }
 }
