@@ -889,3 +889,14 @@ test "a quote after a space hides no rows" with scenarios {
     expect ran.exit_code == 1 and ran.stdout.is_empty() and ran.stderr.contains("line 2")
   })
 }
+
+test "a blank row is skipped, however many cells it has, and counts as a line" with scenarios {
+  readings = " \n{header},,\nKEM Hospital,2026-09-25 23:00,60,70\n\t\n, ,\"\",,,\n"
+  with_tool(() => {
+    expect site_section("KEM Hospital", readings).lines()[0] == one_loud_minute
+    write_file("readings.csv", readings + "KEM Hospital,,")
+    ran = run_command("plan.json readings.csv")
+    expect ran.exit_code == 1 and ran.stdout.is_empty()
+    expect ran.stderr.contains("a different number of cells") and ran.stderr.contains("line 7")
+  })
+}
