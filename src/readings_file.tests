@@ -150,3 +150,68 @@ test "spaces don't join a quoted cell to what follows it" {
     kind: :text_after_quote,
   }
 }
+
+table Blank | cell: Str {
+  empty     | ""
+  space     | " "
+  tab       | "\t"
+  no_break  | "\u{a0}"
+  quoted    | `""`
+  padded    | ` " " `
+}
+
+// Some of these are made only of the characters that a blank row has.
+table Filled | cell: Str {
+  word       | "dhol"
+  marathi    | "ढोल"
+  comma      | `","`
+  quote      | `""""`
+}
+
+type Blanks = List<Blank> where 1 <= it.size <= 7
+
+// A stray line is blank but for one cell, so it's no row of any width.
+type Line = row | blank(Blanks) | stray(Blanks, Filled, at: u8)
+
+fn Line.typed(self) -> Text {
+  match self {
+    :row => "Park,2026-09-25 22:00,60,50"
+    :blank(cells) => cells.map(one => one.cell).join(",")
+    :stray(blanks, filled, at) => {
+      var cells = blanks.map(one => one.cell)
+      cells[Int(at) % cells.size] = filled.cell
+      cells.join(",")
+    }
+  }
+}
+
+test "blank rows are skipped wherever they are, and every other line is read or refused" (
+  above: List<Blanks>,
+  below: List<Line>,
+  is_from_windows: Bool,
+  ends_last_line: Bool,
+) {
+  lines = above.map(cells => Line.blank(cells).typed())
+    + [Text(header.trim())]
+    + below.map(line => line.typed())
+  (mark, ending) = if is_from_windows { ("\u{feff}", "\r\n") } else { ("", "\n") }
+  text = mark + lines.join(ending) + (if ends_last_line { ending } else { "" })
+
+  first_below = above.size + 2
+  stray = below.find_where(line => line is :stray(_, _, _)).map(index => first_below + index)
+  entries = parse(text) catch e {
+    expect stray == match e {
+      InvalidRow(invalid) => invalid.line
+      csv.ParseError(malformed) => malformed.line
+      csv.RecordError(undecoded) => undecoded.line
+    }
+
+    return
+  }
+
+  expect stray is none
+  expect entries.map(entry => entry.line)
+    == List
+      .filled_by(below.size, index => first_below + index)
+      .filter(line => below[line - first_below] == :row)
+}
