@@ -45,7 +45,9 @@ at a `site` for some `seconds` from its `start`. An empty level is a gap, whose 
 even if nothing else was measured in them. All times are on the local clock, with no offset:
 `2026-09-25 22:00`, `2026-09-25T22:00:30` or `2026-09-25 24:00`.
 
-Spaces and tabs around a cell are ignored, whether or not it's quoted.
+Spaces and tabs around a cell are ignored, whether or not it's quoted. A row whose cells are all blank
+is skipped, however many it has, before the header too, and still counts in line numbers. Any other row
+has to have as many cells as the header.
 
 Every row, the header too, has to be on one line. A file with a line break inside a cell is refused,
 as that can't be told from stray quotes that would hide rows. So is a plan with one in a site's name.

@@ -26,7 +26,7 @@ data Row is csv.Csv { site: Text, start: Text, seconds: Int, level: Text? }
 
 // Returns the rows in the file's order.
 pub fn parse(text: Str) -> List<Entry> {
-  if not text.has('"') { return read_rows(text) }
+  if not text.has('"') { return read_lines(text) }
   strict = csv.repair(text, ',', csv.Leniency { trim_around_quotes: true })
 
   // Two stray quotes would make one cell of the rows between them, and can't be told from a note of
@@ -35,10 +35,18 @@ pub fn parse(text: Str) -> List<Entry> {
     fail InvalidRow { line: index + 1, fault: :line_break }
   }
 
-  read_rows(strict)
+  read_lines(strict)
 }
 
-// The text has no cell that runs over several lines, and no spaces around a quoted one.
+// Each line is one row. The reader skips an empty line and still counts it, but holds any other to
+// the header's width. So blank rows are emptied, in a copy that most files don't need.
+fn read_lines(text: Str) -> List<Entry> {
+  if not text.split_inclusive('\n').any(is_blank_row) { return read_rows(text) }
+  read_rows(
+    text.split_inclusive('\n').map(line => if is_blank_row(line) { "\n" } else { line }).join("")
+  )
+}
+
 fn read_rows(text: Str) -> List<Entry> {
   var rows = csv.named_reader(text, ','), entries = List<Entry>()
   rows.rename_columns(name => name.trim().lower_ascii())
@@ -47,9 +55,6 @@ fn read_rows(text: Str) -> List<Entry> {
   }
 
   while rows.next() {
-    // This is how a spreadsheet saves a blank row.
-    if rows.row.all(cell => cell.is_blank()) { continue }
-
     row = rows.decode<Row>(csv.RecordOptions { trim_cells: true })
     entry = row.entry(rows.line) catch fault { fail InvalidRow { line: rows.line, fault } }
     entries.push(entry)
@@ -58,8 +63,16 @@ fn read_rows(text: Str) -> List<Entry> {
   entries
 }
 
+// A line that isn't CSV is left for the reader to refuse.
+fn is_blank_row(line: Str) -> Bool {
+  // This spares most rows a second parse.
+  if line.bytes.any(byte => byte.is_digit()) { return false }
+  rows = csv.rows(line, ',') catch _ { return false }
+  rows.all(row => row.all(cell => cell.is_blank()))
+}
+
 // Says if a cell on this line runs on past its end, or holds a CR, which some programs end lines
-// with. Any other mistake is left for `parse` to find.
+// with. Any other mistake is left for `read_rows` to find.
 fn has_broken_cell(line: Str) -> Bool {
   if line.count(`"`) % 2 == 0 and not line.has('\r') { return false }
   rows = csv.rows(line, ',') catch e { return e.kind == :unclosed_quote }

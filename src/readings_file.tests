@@ -215,3 +215,13 @@ test "blank rows are skipped wherever they are, and every other line is read or 
       .filled_by(below.size, index => first_below + index)
       .filter(line => below[line - first_below] == :row)
 }
+
+test "a CR in a cell is refused, even in a row that's otherwise blank" {
+  row = each("\r,", " \r ", "\r\r", "\"\r\"", ",,, \"\r\" ", "Park,2026-09-25 22:00,60,50\r\r")
+  _ = parse("{header}{row}\n") catch e {
+    expect "{e}".contains("line 2")
+    return
+  }
+
+  panic("the file was accepted")
+}
