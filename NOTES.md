@@ -1,10 +1,7 @@
 # Notes
 
 ## Open questions about the spec
-- **With `--handover`, should an older reading count again once the newer one has ended?** The ticket
-  says that the older one is cut off. But then a one-minute check at 23:00 would wipe out the last seven
-  hours of an all-night reading, against rule 1. So it does count again, for the seconds that no newer
-  reading covers. So does the rest of a louder, longer reading that started in the same second.
+None.
 
 ## Rules that must always hold
 1. Every second that I measured is counted in exactly one period.
@@ -62,7 +59,9 @@
 - Names of sites and zones must match the plan's exactly, even in a row that's a gap. Spaces around a
   CSV cell are ignored, so a plan file is refused if a site's name begins or ends with one.
 - A CR by itself counts as a line break, in a cell or in a site's name. A quote that's never closed is
-  refused as a line break is, and both come before any other mistake in the file.
+  refused as a line break is, before any other mistake in the file. A CR in a cell is refused even in a
+  blank row, but an earlier mistake may be named first.
+- A cell is blank if it has only white space, of any kind, whether or not it's quoted.
 - Times are whole seconds in the years 1 to 9998, on a clock that has no summer time.
 - A dip may be made of several readings. Quiet seconds before an episode's first loud one, or after its
   last, aren't part of it, however few they are.

@@ -24,7 +24,8 @@ That prints [example/report.txt](example/report.txt), from made-up readings. Her
 
 It exits with 0 after a report, whatever the verdicts, with 1 for a mistake in the plan or the
 readings, with 2 for a wrong command line or an unreadable file, and with 3 if output was lost, or 141
-if its reader closed the pipe. Files have to be UTF-8.
+if its reader closed the pipe. Exit code 3 is only for standard output, so a line that's lost on
+standard error doesn't change the code. Files have to be UTF-8.
 
 **The plan** is JSON, as in [example/plan.json](example/plan.json).
 
@@ -44,6 +45,10 @@ wouldn't be granted. So midnight typed as `12:00` is refused, by the command and
 at a `site` for some `seconds` from its `start`. An empty level is a gap, whose periods are reported
 even if nothing else was measured in them. All times are on the local clock, with no offset:
 `2026-09-25 22:00`, `2026-09-25T22:00:30` or `2026-09-25 24:00`.
+
+To withdraw a bad reading, empty its level. Adding a gap row over it withdraws nothing, as the reading
+still counts. A file that was cut short in its last level, so that `70` became `7` or a gap, can't be
+told from a whole one.
 
 Spaces and tabs around a cell are ignored, whether or not it's quoted. A row whose cells are all blank
 is skipped, however many it has, before the header too, and still counts in line numbers. Any other row
@@ -118,7 +123,8 @@ first one stops:
 - The reading that starts later takes over, from its first second, whichever file or line it's on.
 - Of readings that start in the same second, the quietest takes over. Identical ones count as one.
 - If a reading outlasts the one that took over from it, it counts again from where that one ends. So
-  a short check in the middle of an all-night reading doesn't lose the rest of the night.
+  a short check in the middle of an all-night reading doesn't lose the rest of the night. The rest of
+  a louder, longer reading with the same start counts too.
 - A gap row takes over from nothing.
 - Levels, coverage, minutes above, verdicts and episodes all go by the readings as they are after that.
 
@@ -217,7 +223,7 @@ text.
   It's compared with the definition of Leq, a slow model of whole surveys, and a run of 1.8 million
   readings.
 - Reading the plan and the readings. That includes times, levels and the plan's defaults, such as an
-  extension's limit being the day limit, and that each row is either read or refused.
+  extension's limit being the day limit, and that each row is either read or refused, unless it's blank.
 - That another project can add the library, and that a row reaches the site that it names.
 - That the command passes every row to the survey, the report's text and its totals for a site, and
   the exit codes.
@@ -225,7 +231,8 @@ text.
   a refusal of episodes names the same mistake as the report's.
 - That the whole report and the episodes come out the same in any order of rows and files, and with or
   without `--handover` where nothing overlaps. The proofs show only that the same readings count.
-- The `--handover` option itself, its refusal of three readings with one start, and its lines on standard error.
+- The `--handover` option itself, its refusal of three readings with one start, and its lines on
+  standard error.
 - That the years are listed in order, that a night's names aren't repeated, and which mistake the
   message for a refused plan names.
 
