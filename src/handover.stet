@@ -42,6 +42,8 @@ fn sweep(queue: [Reading]) -> List<Reading> {
   var running = List<Reading>()
   for index, reading in queue {
     invariant are_in_turn(running) and every one in running { queue[..index].has(one) }
+
+    // Every second before this reading's start has been given out.
     invariant are_parts_until(parts, queue, start_of(queue, index))
 
     // A reading is only dropped once it has ended, which is why no second is lost.
