@@ -23,52 +23,46 @@ None.
 16. Every second of the stretch that I'm shown was measured more than once, and the site has no longer one.
 
 ## Other rules that a user would notice
-- A boundary's own second belongs to the period that starts there.
+These are the rules that neither SPEC.md nor README.md gives.
+
+### Times and levels
+- Times are whole seconds in the years 1 to 9998, on a clock that has no summer time. A row's end is not
+  one of its seconds, and a boundary's own second belongs to the period that starts there.
 - A reading is taken to be steady, so both parts of one that's cut have its level.
 - Readings are rounded to 0.1 dB before they're averaged, and so is the average before it's judged.
-  Equal times at 45.05 and 44.96 give 45.1. A level equal to the limit is within it.
-- The verdict goes by the average. Minutes above go by each reading, so a period that's within can have some.
-- Too little data is less than 75% of the period, unless the plan sets another share.
-- A poorly covered period still shows the level and the minutes above of what was measured.
+  Equal times at 45.05 and 44.96 give 45.1.
 - A level that rounds to 0 or less, or to above 200, is refused, as it's a meter's code for no reading.
-- Without `--handover`, two readings that cover the same second at one site are refused, even if
-  they're identical.
-- With it, a second has the level of the reading that started last, of those that cover it, and of the
-  quietest if several started together. A reading that counts again is still as old as its own start.
-- Three readings with one start are looked for once a file has no other mistake in its rows.
-- The seconds measured more than once are counted from the readings as they were given, identical ones
-  included, and never from a gap row. They're told after the output, and not if any of that was lost.
-- A gap row may overlap readings and other gaps. The reading counts, as another meter may have taken it.
-- A site's rows that span too many days are refused once all the files are read, and before any overlap
-  is. The message has the earliest start and the latest end, and no file or line.
-- Any mistake in the input stops the run, and no report is printed.
-- A night has the date, and so the year, of the evening on which it began.
-- An extension has the zone's day limit, unless the plan gives that zone an extension limit of its own.
-- Daytime hours that an extension names keep the day limit.
-- The whole plan has one allowance. A night uses one extension, however many zones or declarations it has.
-- If more late nights are declared than a year allows, the earliest are granted. The rest are listed as
-  refused, and their hours are judged against the night limit.
-- An extension is used when it's granted, whether or not anyone measured that night.
-- An extension must have hours in exactly one night. One that doesn't is named before any that runs on
-  after its night.
-- A zone's extensions that overlap or touch make one period.
-- The parts of a night on either side of an extension are two periods, each averaged and judged by itself.
-- A site's periods run from its earliest row to its latest, gap rows included. A row's end is not one of
-  its seconds. A run of unmeasured periods is printed as one row.
-- A site with only gap rows has its "no readings" line and then its table. One with no rows has just the line.
-- Names of sites and zones must match the plan's exactly, even in a row that's a gap. Spaces around a
-  CSV cell are ignored, so a plan file is refused if a site's name begins or ends with one.
-- A CR by itself counts as a line break, in a cell or in a site's name. A quote that's never closed is
-  refused as a line break is, before any other mistake in the file. A CR in a cell is refused even in a
-  blank row, but an earlier mistake may be named first.
+
+### The files
+- Names of sites and zones must match the plan's exactly, even in a row that's a gap. A plan file is
+  refused if a site's name begins or ends with a space, as no row could name that site.
 - A cell is blank if it has only white space, of any kind, whether or not it's quoted.
-- Times are whole seconds in the years 1 to 9998, on a clock that has no summer time.
-- A dip may be made of several readings. Quiet seconds before an episode's first loud one, or after its
-  last, aren't part of it, however few they are.
+- A CR by itself counts as a line break, in a site's name or in a cell, even in a blank row. A quote
+  that's never closed is refused as a line break is.
+- A gap row may overlap other gaps. It's never among the seconds measured more than once, which are
+  counted from the readings as they were given, identical ones included.
+
+### The report and the episodes
+- The verdict goes by the average. Minutes above go by each reading, so a period that's within can have
+  some. A poorly covered period still shows the level and the minutes above of what was measured.
+- The whole plan has one allowance. A granted night uses one extension, however many zones or
+  declarations it has, and whether or not anyone measured it.
+- A zone's extensions that overlap or touch make one period. The parts of a night on either side of an
+  extension are two periods, each averaged and judged by itself.
+- A run of unmeasured periods is printed as one row. A site with only gap rows has its "no readings"
+  line and then its table, and one with no rows has just the line.
 - Its dips can bring an episode's level down to the limit or below. It's still an episode.
-- Noise that runs over the end of a period is two episodes, and each is short or not by itself.
-- The short episodes' seconds are added up before they're rounded to minutes.
-- A mistake in the options is reported before any file is read. If an option is repeated, each value
-  is checked and the last one counts.
+- Each episode is short or not by itself, even if the end of a period cut it from another. The short
+  ones' seconds are added up before they're rounded to minutes.
 - The episodes' CSV has names exactly as the plan spells them, even one that a spreadsheet would take for
   a formula. A zone's name with a line break is quoted too.
+
+### Which mistake is named
+Any mistake stops the run, and no report is printed. Mistakes are looked for in this order:
+1. The options, before any file is read. If one is repeated, each value is checked and the last counts.
+2. The plan. An extension that doesn't have hours in exactly one night is named before any that runs on
+   after its night.
+3. Each readings file in turn. A quote that's never closed comes before any other mistake in the file,
+   though a CR in a cell may not. Three readings with one start come after every other.
+4. A site's rows that span too many days. The message has no file or line.
+5. A second that's measured twice, without `--handover`, even by identical readings.
