@@ -1,10 +1,12 @@
 // These tests run the real main on a simulated machine.
 import server/scenarios { CommandResult, run_command, start_command, write_file }
 
-const example_plan: [u8] = embed "../../example/plan.json"
-const example_readings: [u8] = embed "../../example/readings.csv"
-const example_report: [u8] = embed "../../example/report.txt"
-const example_episodes: [u8] = embed "../../example/episodes.txt"
+const example_plan: Str = embed "../../example/plan.json"
+const example_readings: Str = embed "../../example/readings.csv"
+const example_report: Str = embed "../../example/report.txt"
+const example_episodes: Str = embed "../../example/episodes.txt"
+const example_drums: Str = embed "../../example/drums.csv"
+const example_shifts: Str = embed "../../example/shifts.csv"
 
 const header = "site,start,seconds,level\n"
 
@@ -20,21 +22,37 @@ fn refused(exit_code: u8, message: Str) -> CommandResult {
   CommandResult { exit_code, stderr: "noise: {message}\n" }
 }
 
+// Runs the command on these readings, and checks that it succeeds. Only --handover may then have
+// anything to say on standard error.
+fn run_on(readings: Str, options: Str = "") -> CommandResult {
+  write_file("readings.csv", readings)
+  ran = run_command("plan.json readings.csv {options}".trim())
+  expect ran.exit_code == 0 and (ran.stderr.is_empty() or options.contains("--handover"))
+  ran
+}
+
+// Returns what was printed about one site.
+fn section(ran: CommandResult, name: Str) -> Text {
+  ran.stdout.split_text("\n\n").first_where(part => part.starts_with(name))
+    else panic("no such site")
+}
+
+fn with_rows_reversed(readings: Str) -> Text {
+  header + readings.lines()[1..].reversed().join("\n")
+}
+
 test "the example gives its report" with scenarios {
   with_tool(() => {
-    expect run_command("plan.json readings.csv")
-      == CommandResult { stdout: example_report.utf8_lossy() }
+    expect run_command("plan.json readings.csv") == CommandResult { stdout: example_report }
   })
 }
 
 test "the readings may be spread over files, in any order" with scenarios {
-  text = example_readings.utf8_lossy()
-  rows = text.lines()[1..].reversed()
+  rows = example_readings.lines()[1..].reversed()
   with_tool(() => {
     write_file("a.csv", header + rows[..5].join("\n"))
     write_file("b.csv", header + rows[5..].join("\n"))
-    expect run_command("plan.json a.csv b.csv")
-      == CommandResult { stdout: example_report.utf8_lossy() }
+    expect run_command("plan.json a.csv b.csv") == CommandResult { stdout: example_report }
   })
 }
 
@@ -80,7 +98,7 @@ test "damaged input gives either a whole report or a message" (
   position: u16,
   new_byte: u8?,
 ) with scenarios {
-  var input = if is_plan { copy example_plan } else { copy example_readings }
+  var input = if is_plan { copy example_plan.bytes } else { copy example_readings.bytes }
   index = Int(position) % input.size
   if new_byte is some(byte) { input[index] = byte } else { input.truncate(index) }
   with_tool(() => {
@@ -108,7 +126,7 @@ test "a mistyped year that is within the limit shows as one long gap" with scena
     write_file("more.csv", header + "KEM Hospital,2029-09-25 22:00,60,50")
     ran = run_command("plan.json readings.csv more.csv")
     expect ran.stdout.contains("periods  2026-09-26 06:00  2029-09-25 22:00")
-    expect ran.stdout.lines().size == example_report.utf8_lossy().lines().size + 2
+    expect ran.stdout.lines().size == example_report.lines().size + 2
   })
 }
 
@@ -162,19 +180,6 @@ fn with_notes(first: Str, last: Str) -> Text {
     """
 }
 
-// Returns what's printed about one site for these readings.
-fn site_section(name: Str, readings: Str) -> Text {
-  write_file("readings.csv", readings)
-  ran = run_command("plan.json readings.csv")
-  expect ran.exit_code == 0 and ran.stderr.is_empty()
-  section(ran, name)
-}
-
-fn section(ran: CommandResult, name: Str) -> Text {
-  ran.stdout.split_text("\n\n").first_where(part => part.starts_with(name))
-    else panic("no such site")
-}
-
 test "stray quotes in the notes are refused, and hide no rows" with scenarios {
   (first, last) = each((`"`, `"`), (`"dhol starts`, `speaker 12"`))
   with_tool(() => {
@@ -189,7 +194,7 @@ test "stray quotes in the notes are refused, and hide no rows" with scenarios {
 test "a quoted note on one line is accepted, with CRLF line ends" with scenarios {
   readings = with_notes(`"dhol, 12"" speaker"`, "").replace("\n", "\r\n")
   with_tool(() => {
-    expect site_section("KEM Hospital", readings) == """
+    expect section(run_on(readings), "KEM Hospital") == """
       KEM Hospital (silence): 86.0 dB in 480.00 measured minutes, 60.00 of them above the limit
       Period  From              Until             Measured  Level  Limit  Minutes above  Verdict
       night   2026-09-25 22:00  2026-09-26 06:00      100%   86.0   40.0          60.00  OVER
@@ -203,7 +208,7 @@ test "a period in which the meter failed is marked, though it's before the first
     with scenarios {
   readings = header + failed_extension + "Shivaji Park,2026-09-26 00:00,21600,41\n"
   with_tool(() => {
-    expect site_section("Shivaji Park", readings) == """
+    expect section(run_on(readings), "Shivaji Park") == """
       Shivaji Park (residential): 41.0 dB in 360.00 measured minutes, 0.00 of them above the limit
       Period     From              Until             Measured  Level  Limit  Minutes above  Verdict
       extension  2026-09-25 22:00  2026-09-26 00:00        0%      -   55.0              -  too little data
@@ -233,7 +238,7 @@ test "a gap after the last reading is listed up to its end" with scenarios {
   readings =
     header + "Shivaji Park,2026-09-25 22:00,7200,52\nShivaji Park,2026-09-26 00:00,79200,\n"
   with_tool(() => {
-    expect site_section("Shivaji Park", readings) == """
+    expect section(run_on(readings), "Shivaji Park") == """
       Shivaji Park (residential): 52.0 dB in 120.00 measured minutes, 0.00 of them above the limit
       Period     From              Until             Measured  Level  Limit  Minutes above  Verdict
       extension  2026-09-25 22:00  2026-09-26 00:00      100%   52.0   55.0           0.00  within
@@ -247,7 +252,7 @@ const quiet_night = "KEM Hospital,2026-09-25 22:00,28800,38\n"
 test "a gap inside a reading changes nothing" with scenarios {
   readings = header + quiet_night + "KEM Hospital,2026-09-25 23:00,21600,\n"
   with_tool(() => {
-    expect site_section("KEM Hospital", readings) == """
+    expect section(run_on(readings), "KEM Hospital") == """
       KEM Hospital (silence): 38.0 dB in 480.00 measured minutes, 0.00 of them above the limit
       Period  From              Until             Measured  Level  Limit  Minutes above  Verdict
       night   2026-09-25 22:00  2026-09-26 06:00      100%   38.0   40.0           0.00  within
@@ -258,7 +263,7 @@ test "a gap inside a reading changes nothing" with scenarios {
 test "a site's rows may span 3,660 days" with scenarios {
   readings = header + quiet_night + "KEM Hospital,2036-10-02 21:00,3600,\n"
   with_tool(() => {
-    expect site_section("KEM Hospital", readings) == """
+    expect section(run_on(readings), "KEM Hospital") == """
       KEM Hospital (silence): 38.0 dB in 480.00 measured minutes, 0.00 of them above the limit
       Period        From              Until             Measured  Level  Limit  Minutes above  Verdict
       night         2026-09-25 22:00  2026-09-26 06:00      100%   38.0   40.0           0.00  within
@@ -287,22 +292,18 @@ test "a site's rows are refused if they span any more, in one file or two" with 
 test "the example gives its episodes" with scenarios {
   with_tool(() => {
     expect run_command("--episodes plan.json readings.csv")
-      == CommandResult { stdout: example_episodes.utf8_lossy() }
+      == CommandResult { stdout: example_episodes }
   })
 }
 
-// Returns all that `--episodes` prints for these rows.
-fn episodes_of(rows: Str, options: Str = "") -> Text {
-  write_file("readings.csv", header + rows)
-  ran = run_command("plan.json readings.csv --episodes {options}".trim())
-  expect ran.exit_code == 0 and ran.stderr.is_empty()
-  ran.stdout
+fn episodes_of(readings: Str, options: Str = "") -> Text {
+  run_on(readings, "--episodes {options}").stdout
 }
 
 const no_market = "Lalbaug Market (commercial): no readings\n\n"
 const no_market_or_park = no_market + "Shivaji Park (residential): no readings\n\n"
 
-const pausing_drums = """
+const pausing_drums = header + """
   KEM Hospital,2026-09-25 23:00,60,70
   KEM Hospital,2026-09-25 23:01,10,40
   KEM Hospital,2026-09-25 23:01:10,120,80
@@ -312,22 +313,22 @@ const pausing_drums = """
   """
 
 test "an episode carries on through a dip of up to 10 seconds, or as --dip says" with scenarios {
-  rows = each(Text(pausing_drums), pausing_drums.lines().reversed().join("\n"))
+  readings = each(Text(pausing_drums), with_rows_reversed(pausing_drums))
   top = no_market_or_park
     + "KEM Hospital (silence): 78.4 dB in 4.43 measured minutes, 4.00 of them above the limit\n"
   with_tool(() => {
-    expect episodes_of(rows) == top + """
+    expect episodes_of(readings) == top + """
       Period  From                 Until                Level  Loudest  Loudest at           Limit  Minutes above  Period's verdict
       night   2026-09-25 23:00     2026-09-25 23:03:10   78.2     80.0  2026-09-25 23:01:10   40.0           3.00  too little data
       night   2026-09-25 23:03:21  2026-09-25 23:04:21   80.0     80.0  2026-09-25 23:03:21   40.0           1.00  too little data
 
       """
-    expect episodes_of(rows, "--dip 11") == top + """
+    expect episodes_of(readings, "--dip 11") == top + """
       Period  From              Until                Level  Loudest  Loudest at           Limit  Minutes above  Period's verdict
       night   2026-09-25 23:00  2026-09-25 23:04:21   78.5     80.0  2026-09-25 23:01:10   40.0           4.00  too little data
 
       """
-    expect episodes_of(rows, "--dip 0") == top + """
+    expect episodes_of(readings, "--dip 0") == top + """
       Period  From                 Until                Level  Loudest  Loudest at           Limit  Minutes above  Period's verdict
       night   2026-09-25 23:00     2026-09-25 23:01      70.0     70.0  2026-09-25 23:00      40.0           1.00  too little data
       night   2026-09-25 23:01:10  2026-09-25 23:03:10   80.0     80.0  2026-09-25 23:01:10   40.0           2.00  too little data
@@ -338,14 +339,14 @@ test "an episode carries on through a dip of up to 10 seconds, or as --dip says"
 }
 
 test "an unmeasured second ends an episode, and a gap row over a reading doesn't" with scenarios {
-  rows = """
+  readings = header + """
     KEM Hospital,2026-09-25 23:00,120,70
     KEM Hospital,2026-09-25 23:00:30,10,
     KEM Hospital,2026-09-25 23:02:01,120,70
     """
   options = each("", "--dip 0", "--dip 86400")
   with_tool(() => {
-    expect episodes_of(rows, options) == no_market_or_park + """
+    expect episodes_of(readings, options) == no_market_or_park + """
       KEM Hospital (silence): 70.0 dB in 4.00 measured minutes, 4.00 of them above the limit
       Period  From                 Until                Level  Loudest  Loudest at           Limit  Minutes above  Period's verdict
       night   2026-09-25 23:00     2026-09-25 23:02      70.0     70.0  2026-09-25 23:00      40.0           2.00  too little data
@@ -355,19 +356,12 @@ test "an unmeasured second ends an episode, and a gap row over a reading doesn't
   })
 }
 
-const around_midnight = """
-  Shivaji Park,2026-09-25 23:59:30,90,70
-  Shivaji Park,2026-09-26 02:00,30,60
-  Shivaji Park,2026-09-26 02:00:30,10,44
-  Shivaji Park,2026-09-26 02:00:40,25,62
-  """
-
 test "episodes with fewer than 60 loud seconds, or --shortest, are only counted" with scenarios {
   top = no_market
     + "Shivaji Park (residential): 68.0 dB in 2.58 measured minutes, 2.42 of them above the limit\n"
   bottom = "\n\nKEM Hospital (silence): no readings\n"
   with_tool(() => {
-    expect episodes_of(around_midnight)
+    expect episodes_of(example_drums)
       == top
         + """
           Period  From              Until             Level  Loudest  Loudest at        Limit  Minutes above  Period's verdict
@@ -375,7 +369,7 @@ test "episodes with fewer than 60 loud seconds, or --shortest, are only counted"
           Short episodes not listed: 2, with 1.42 minutes above
           """
         + bottom
-    expect episodes_of(around_midnight, "--shortest 30")
+    expect episodes_of(example_drums, "--shortest 30")
       == top
         + """
           Period     From                 Until                Level  Loudest  Loudest at           Limit  Minutes above  Period's verdict
@@ -384,7 +378,7 @@ test "episodes with fewer than 60 loud seconds, or --shortest, are only counted"
           night      2026-09-26 02:00     2026-09-26 02:01:05   60.3     62.0  2026-09-26 02:00:40   45.0           0.92  too little data
           """
         + bottom
-    expect episodes_of(around_midnight, "--shortest 61")
+    expect episodes_of(example_drums, "--shortest 61")
       == top + "Short episodes not listed: 3, with 2.42 minutes above" + bottom
   })
 }
@@ -397,7 +391,7 @@ test "--csv has every episode, and quotes a name that needs it" with scenarios {
     each((`"Shivaji Park"`, "Shivaji Park"), (`"Park, \"north\" gate"`, `"Park, ""north"" gate"`))
   with_tool(() => {
     write_file("plan.json", example_plan.replace(`"Shivaji Park"`, in_plan))
-    expect episodes_of(around_midnight.replace("Shivaji Park", cell), "--csv") == csv_header + """
+    expect episodes_of(example_drums.replace("Shivaji Park", cell), "--csv") == csv_header + """
       {cell},residential,extension,2026-09-25 23:59:30,2026-09-26 00:00:00,70.0,70.0,2026-09-25 23:59:30,55.0,30,too little data
       {cell},residential,night,2026-09-26 00:00:00,2026-09-26 00:01:00,70.0,70.0,2026-09-26 00:00:00,45.0,60,too little data
       {cell},residential,night,2026-09-26 02:00:00,2026-09-26 02:01:05,60.3,62.0,2026-09-26 02:00:40,45.0,55,too little data
@@ -406,7 +400,7 @@ test "--csv has every episode, and quotes a name that needs it" with scenarios {
   })
 }
 
-const nothing_loud = "KEM Hospital,2026-09-25 22:00,28800,40\n" + failed_extension
+const nothing_loud = header + "KEM Hospital,2026-09-25 22:00,28800,40\n" + failed_extension
 
 test "a site with no episodes has just its first line, and no rows of CSV" with scenarios {
   with_tool(() => {
@@ -461,51 +455,44 @@ test "episodes are refused with the report's message, and nothing is printed" wi
   })
 }
 
-// The stretch is in September 2026.
+// The line on standard error for a site that has an overlap.
 fn told(name: Str, seconds: Int, start: Str, end: Str) -> Text {
   "noise: seconds measured more than once at \"{name}\": {seconds}, "
-    + "the longest stretch from 2026-09-{start} until 2026-09-{end}\n"
+    + "the longest stretch from {start} until {end}\n"
 }
 
-// Runs --handover on the rows, and checks that their order doesn't matter.
-fn handed_over(rows: Str, options: Str = "") -> CommandResult {
-  write_file("rows.csv", header + rows)
-  write_file("reversed.csv", header + rows.lines().reversed().join("\n"))
-  ran = run_command("--handover plan.json rows.csv {options}".trim())
-  expect ran.exit_code == 0
-  expect run_command("--handover plan.json reversed.csv {options}".trim()) == ran
+// Runs --handover on the readings, and checks that the order of their rows doesn't matter.
+fn handed_over(readings: Str, options: Str = "") -> CommandResult {
+  ran = run_on(readings, "--handover {options}")
+  expect run_on(with_rows_reversed(readings), "--handover {options}") == ran
   ran
 }
 
-const two_shifts = """
-  KEM Hospital,2026-09-25 22:00,14700,38
-  KEM Hospital,2026-09-26 02:00,14400,44
-  """
-
 test "the next volunteer takes over with --handover, and is refused without it" with scenarios {
   with_tool(() => {
-    ran = handed_over(two_shifts)
+    ran = handed_over(example_shifts)
     expect section(ran, "KEM Hospital") == """
       KEM Hospital (silence): 42.0 dB in 480.00 measured minutes, 240.00 of them above the limit
       Period  From              Until             Measured  Level  Limit  Minutes above  Verdict
       night   2026-09-25 22:00  2026-09-26 06:00      100%   42.0   40.0         240.00  OVER
       """
-    expect ran.stderr == told("KEM Hospital", 300, "26 02:00", "26 02:05")
-    expect run_command("plan.json {each("rows.csv", "reversed.csv")}")
+    expect ran.stderr == told("KEM Hospital", 300, "2026-09-26 02:00", "2026-09-26 02:05")
+    write_file("readings.csv", each(Text(example_shifts), with_rows_reversed(example_shifts)))
+    expect run_command("plan.json readings.csv")
       == refused(1, `two readings at "KEM Hospital" both cover 2026-09-26 02:00`)
   })
 }
 
 test "an episode ends where a quieter reading takes over" with scenarios {
-  rows = "Shivaji Park,2026-09-26 01:00,600,70\nShivaji Park,2026-09-26 01:05,600,44"
+  readings = header + "Shivaji Park,2026-09-26 01:00,600,70\nShivaji Park,2026-09-26 01:05,600,44"
   with_tool(() => {
-    ran = handed_over(rows, "--episodes")
+    ran = handed_over(readings, "--episodes")
     expect section(ran, "Shivaji Park") == """
       Shivaji Park (residential): 65.3 dB in 15.00 measured minutes, 5.00 of them above the limit
       Period  From              Until             Level  Loudest  Loudest at        Limit  Minutes above  Period's verdict
       night   2026-09-26 01:00  2026-09-26 01:05   70.0     70.0  2026-09-26 01:00   45.0           5.00  too little data
       """
-    expect ran.stderr == told("Shivaji Park", 300, "26 01:05", "26 01:10")
+    expect ran.stderr == told("Shivaji Park", 300, "2026-09-26 01:05", "2026-09-26 01:10")
   })
 }
 
@@ -532,26 +519,26 @@ test "of two meters' one-second rows the quieter counts, whichever file is first
       stdout: csv_header
         + "KEM Hospital,silence,night,2026-09-25 23:00:00,2026-09-25 23:00:04,73.4,76.0,"
         + "2026-09-25 23:00:03,40.0,4,too little data\n",
-      stderr: told("KEM Hospital", 2, "25 23:00:01", "25 23:00:03"),
+      stderr: told("KEM Hospital", 2, "2026-09-25 23:00:01", "2026-09-25 23:00:03"),
     }
   })
 }
 
 test "three readings hand over in turn, across a boundary" with scenarios {
-  rows = """
+  readings = header + """
     Lalbaug Market,2026-09-25 21:50,1200,80
     Lalbaug Market,2026-09-25 21:55,1200,70
     Lalbaug Market,2026-09-25 22:05,900,76.6
     """
   with_tool(() => {
-    ran = handed_over(rows)
+    ran = handed_over(readings)
     expect section(ran, "Lalbaug Market") == """
       Lalbaug Market (commercial): 76.3 dB in 30.00 measured minutes, 25.00 of them above the limit
       Period     From              Until             Measured  Level  Limit  Minutes above  Verdict
       day        2026-09-25 06:00  2026-09-25 22:00        1%   77.4   65.0          10.00  too little data
       extension  2026-09-25 22:00  2026-09-26 01:00       11%   75.7   75.0          15.00  too little data
       """
-    expect ran.stderr == told("Lalbaug Market", 1200, "25 21:55", "25 22:15")
+    expect ran.stderr == told("Lalbaug Market", 1200, "2026-09-25 21:55", "2026-09-25 22:15")
   })
 }
 
@@ -559,20 +546,19 @@ test "the example's output is the same with --handover, however often it's given
   (options, expected) =
     each(("--handover", example_report), ("--handover --episodes", example_episodes))
   times = each(1, 2, 3)
-  overlaps = told("Lalbaug Market", 14400, "25 21:30", "26 01:30")
-    + told("Shivaji Park", 53400, "25 22:30", "26 06:00")
-    + told("KEM Hospital", 28800, "25 22:00", "26 06:00")
+  overlaps = told("Lalbaug Market", 14400, "2026-09-25 21:30", "2026-09-26 01:30")
+    + told("Shivaji Park", 53400, "2026-09-25 22:30", "2026-09-26 06:00")
+    + told("KEM Hospital", 28800, "2026-09-25 22:00", "2026-09-26 06:00")
   with_tool(() => {
-    expect run_command("{options} plan.json" + " readings.csv".repeat(times)) == CommandResult {
-      stdout: expected.utf8_lossy(),
-      stderr: if times > 1 { overlaps } else { "" },
-    }
+    expect run_command("{options} plan.json" + " readings.csv".repeat(times))
+      == CommandResult { stdout: expected, stderr: if times > 1 { overlaps } else { "" } }
   })
 }
 
 test "a gap row takes over from nothing, and isn't an overlap" with scenarios {
+  readings = header + "KEM Hospital,2026-09-25 23:00,120,70\nKEM Hospital,2026-09-25 23:01,120,"
   with_tool(() => {
-    ran = handed_over("KEM Hospital,2026-09-25 23:00,120,70\nKEM Hospital,2026-09-25 23:01,120,")
+    ran = handed_over(readings)
     expect section(ran, "KEM Hospital").lines()[0]
       == "KEM Hospital (silence): 70.0 dB in 2.00 measured minutes, 2.00 of them above the limit"
     expect ran.stderr.is_empty()
@@ -581,15 +567,16 @@ test "a gap row takes over from nothing, and isn't an overlap" with scenarios {
 
 test "a one-minute check doesn't cost an all-night reading the rest of its night" with scenarios {
   (start, end) = each(("22:00", "22:01"), ("23:00", "23:01"))
-  rows = "KEM Hospital,2026-09-25 22:00,28800,60\nKEM Hospital,2026-09-25 {start},60,38"
+  readings =
+    header + "KEM Hospital,2026-09-25 22:00,28800,60\nKEM Hospital,2026-09-25 {start},60,38"
   with_tool(() => {
-    ran = handed_over(rows)
+    ran = handed_over(readings)
     expect section(ran, "KEM Hospital") == """
       KEM Hospital (silence): 60.0 dB in 480.00 measured minutes, 479.00 of them above the limit
       Period  From              Until             Measured  Level  Limit  Minutes above  Verdict
       night   2026-09-25 22:00  2026-09-26 06:00      100%   60.0   40.0         479.00  OVER
       """
-    expect ran.stderr == told("KEM Hospital", 60, "25 {start}", "25 {end}")
+    expect ran.stderr == told("KEM Hospital", 60, "2026-09-25 {start}", "2026-09-25 {end}")
   })
 }
 
@@ -613,13 +600,13 @@ test "an overlap is told with its site's whole name, which can't control the ter
     each((long, long, long), (Text(`a\u001b`), Text("a\u{1b}"), Text(`a\x1b`)))
   with_tool(() => {
     write_file("plan.json", example_plan.replace("KEM Hospital", in_plan))
-    expect handed_over(two_shifts.replace("KEM Hospital", cell)).stderr
-      == told(shown, 300, "26 02:00", "26 02:05")
+    expect handed_over(example_shifts.replace("KEM Hospital", cell)).stderr
+      == told(shown, 300, "2026-09-26 02:00", "2026-09-26 02:05")
   })
 }
 
 // The example's plan, with another end for Anant Chaturdashi in the residential zone.
-fn plan_until(end: Str) -> List<u8> { example_plan.replace("2026-09-25 24:00", end) }
+fn plan_until(end: Str) -> Text { example_plan.replace("2026-09-25 24:00", end) }
 
 fn runs_on(name: Str) -> CommandResult {
   refused(1, "plan.json: the extension \"{name}\" runs on after its night ends (midnight is 24:00)")
@@ -647,7 +634,7 @@ test "an extension that ends after its night is refused, though it wouldn't be g
 test "an extension may end just as the day starts" with scenarios {
   with_tool(() => {
     write_file("plan.json", plan_until("2026-09-26 06:00"))
-    expect site_section("Shivaji Park", park_all_night) == """
+    expect section(run_on(park_all_night), "Shivaji Park") == """
       Shivaji Park (residential): 52.0 dB in 480.00 measured minutes, 0.00 of them above the limit
       Period     From              Until             Measured  Level  Limit  Minutes above  Verdict
       extension  2026-09-25 22:00  2026-09-26 06:00      100%   52.0   55.0           0.00  within
@@ -658,8 +645,7 @@ test "an extension may end just as the day starts" with scenarios {
 test "an extension may start in the daytime" with scenarios {
   with_tool(() => {
     write_file("plan.json", example_plan.replace("2026-11-08 22:00", "2026-11-08 06:00"))
-    expect run_command("plan.json readings.csv")
-      == CommandResult { stdout: example_report.utf8_lossy() }
+    expect run_command("plan.json readings.csv") == CommandResult { stdout: example_report }
   })
 }
 
@@ -714,10 +700,7 @@ test "two readings may start together in a file, however often it's given" with 
     expect ran.exit_code == 0
     expect section(ran, "KEM Hospital").lines()[0]
       == "KEM Hospital (silence): 38.0 dB in 0.02 measured minutes, 0.00 of them above the limit"
-    expect ran.stderr.ends_with(
-      `"KEM Hospital": 1, the longest stretch from 2026-09-25 23:00 until 2026-09-25 23:00:01`
-        + "\n"
-    )
+    expect ran.stderr.ends_with(told("KEM Hospital", 1, "2026-09-25 23:00", "2026-09-25 23:00:01"))
   })
 }
 
@@ -776,14 +759,14 @@ test "with --handover, files are refused just if one has three readings that sta
 }
 
 test "a night that a mistyped date replaced is told as the longest stretch" with scenarios {
-  rows = """
+  readings = header + """
     KEM Hospital,2026-09-24 22:00,14700,38
     KEM Hospital,2026-09-25 02:00,14400,44
     KEM Hospital,2026-09-25 22:00,28800,70
     KEM Hospital,2026-09-25 22:00,28800,38
     """
   with_tool(() => {
-    ran = handed_over(rows)
+    ran = handed_over(readings)
     expect section(ran, "KEM Hospital") == """
       KEM Hospital (silence): 40.4 dB in 960.00 measured minutes, 240.00 of them above the limit
       Period  From              Until             Measured  Level  Limit  Minutes above  Verdict
@@ -791,15 +774,13 @@ test "a night that a mistyped date replaced is told as the longest stretch" with
       day     2026-09-25 06:00  2026-09-25 22:00        0%      -   50.0              -  too little data
       night   2026-09-25 22:00  2026-09-26 06:00      100%   38.0   40.0           0.00  within
       """
-    expect ran.stderr
-      == `noise: seconds measured more than once at "KEM Hospital": 29100, `
-        + "the longest stretch from 2026-09-25 22:00 until 2026-09-26 06:00\n"
+    expect ran.stderr == told("KEM Hospital", 29100, "2026-09-25 22:00", "2026-09-26 06:00")
   })
 }
 
 test "a stretch runs on across periods and readings, and the earlier of two is told"
     with scenarios {
-  rows = """
+  readings = header + """
     Shivaji Park,2026-09-26 05:50,600,70
     Shivaji Park,2026-09-26 05:55,600,44
     Shivaji Park,2026-09-26 06:00,600,50
@@ -807,9 +788,8 @@ test "a stretch runs on across periods and readings, and the earlier of two is t
     Shivaji Park,2026-09-26 08:00,600,60
     """
   with_tool(() => {
-    expect handed_over(rows).stderr
-      == `noise: seconds measured more than once at "Shivaji Park": 1200, `
-        + "the longest stretch from 2026-09-26 05:55 until 2026-09-26 06:05\n"
+    expect handed_over(readings).stderr
+      == told("Shivaji Park", 1200, "2026-09-26 05:55", "2026-09-26 06:05")
   })
 }
 
@@ -838,8 +818,7 @@ fn expected_line(place: Place, shifts: [Shift]) -> Text {
   }
 
   if total == 0 { return "" }
-  "noise: seconds measured more than once at \"{place.spelled}\": {total}, "
-    + "the longest stretch from {near_dawn(end - longest)} until {near_dawn(end)}\n"
+  told(place.spelled, total, near_dawn(end - longest), near_dawn(end))
 }
 
 // Each row has a file of its own, since any number of them may start together.
@@ -871,7 +850,7 @@ test "spaces and tabs beside a quoted cell are ignored, in the header too" with 
     """
   padded = readings.replace(", ", each(", ", "\t,\t"))
   with_tool(() => {
-    expect site_section("KEM Hospital", padded).lines()[0] == one_loud_minute
+    expect section(run_on(padded), "KEM Hospital").lines()[0] == one_loud_minute
   })
 }
 
@@ -893,7 +872,7 @@ test "a quote after a space hides no rows" with scenarios {
 test "a blank row is skipped, however many cells it has, and counts as a line" with scenarios {
   readings = " \n{header},,\nKEM Hospital,2026-09-25 23:00,60,70\n\t\n, ,\"\",,,\n"
   with_tool(() => {
-    expect site_section("KEM Hospital", readings).lines()[0] == one_loud_minute
+    expect section(run_on(readings), "KEM Hospital").lines()[0] == one_loud_minute
     write_file("readings.csv", readings + "KEM Hospital,,")
     ran = run_command("plan.json readings.csv")
     expect ran.exit_code == 1 and ran.stdout.is_empty()
