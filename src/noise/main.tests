@@ -1,16 +1,16 @@
 // These tests run the real main on a simulated machine.
 import server/scenarios { CommandResult, run_command, start_command, write_file }
 
-const example_plan: Str = embed "../../example/plan.json"
-const example_readings: Str = embed "../../example/readings.csv"
-const example_report: Str = embed "../../example/report.txt"
+pub const example_plan: Str = embed "../../example/plan.json"
+pub const example_readings: Str = embed "../../example/readings.csv"
+pub const example_report: Str = embed "../../example/report.txt"
 const example_episodes: Str = embed "../../example/episodes.txt"
 const example_drums: Str = embed "../../example/drums.csv"
 const example_shifts: Str = embed "../../example/shifts.csv"
 
-const header = "site,start,seconds,level\n"
+pub const header = "site,start,seconds,level\n"
 
-fn with_tool(scene: fn()) {
+pub fn with_tool(scene: fn()) {
   scenarios.run(main, autostart: false, () => {
     write_file("plan.json", example_plan)
     write_file("readings.csv", example_readings)
@@ -18,13 +18,13 @@ fn with_tool(scene: fn()) {
   })
 }
 
-fn refused(exit_code: u8, message: Str) -> CommandResult {
+pub fn refused(exit_code: u8, message: Str) -> CommandResult {
   CommandResult { exit_code, stderr: "noise: {message}\n" }
 }
 
 // Runs the command on these readings, and checks that it succeeds. Only --handover may then have
 // anything to say on standard error.
-fn run_on(readings: Str, options: Str = "") -> CommandResult {
+pub fn run_on(readings: Str, options: Str = "") -> CommandResult {
   write_file("readings.csv", readings)
   ran = run_command("plan.json readings.csv {options}".trim())
   expect ran.exit_code == 0 and (ran.stderr.is_empty() or options.contains("--handover"))
@@ -32,7 +32,7 @@ fn run_on(readings: Str, options: Str = "") -> CommandResult {
 }
 
 // Returns what was printed about one site.
-fn section(ran: CommandResult, name: Str) -> Text {
+pub fn section(ran: CommandResult, name: Str) -> Text {
   ran.stdout.split_text("\n\n").first_where(part => part.starts_with(name))
     else panic("no such site")
 }
@@ -44,44 +44,6 @@ fn with_rows_reversed(readings: Str) -> Text {
 test "the example gives its report" with scenarios {
   with_tool(() => {
     expect run_command("plan.json readings.csv") == CommandResult { stdout: example_report }
-  })
-}
-
-test "the readings may be spread over files, in any order" with scenarios {
-  rows = example_readings.lines()[1..].reversed()
-  with_tool(() => {
-    write_file("a.csv", header + rows[..5].join("\n"))
-    write_file("b.csv", header + rows[5..].join("\n"))
-    expect run_command("plan.json a.csv b.csv") == CommandResult { stdout: example_report }
-  })
-}
-
-test "a mistake in the readings is reported with its place, and nothing is judged" with scenarios {
-  (row, message) = each(
-    ("Juhu,2026-09-25 22:00,60,50", `more.csv: line 2: the site "Juhu" isn't in the plan`),
-    ("Juhu,2026-09-25 22:00,60,", `more.csv: line 2: the site "Juhu" isn't in the plan`),
-    ("KEM Hospital,2026-09-27 22:00,-60,50", "more.csv: line 2: seconds must be 1 or more"),
-    (
-      "KEM Hospital,2026-09-25 23:00,60,50",
-      `two readings at "KEM Hospital" both cover 2026-09-25 23:00`,
-    ),
-  )
-  with_tool(() => {
-    write_file("more.csv", header + row)
-    expect run_command("plan.json readings.csv more.csv") == refused(1, message)
-  })
-}
-
-test "a mistake in the plan is reported" with scenarios {
-  (right, wrong, message) = each(
-    (`: "silence"`, `: "quiet"`, `"KEM Hospital" names the zone "quiet", which has no limits`),
-    (`["residential"]`, "[]", `the extension "Anant Chaturdashi" names no zones`),
-    ("11-08 24:00", "11-09 24:00", `the extension "Diwali" must have hours in exactly one night`),
-    ("11-08 24:00", "11-08 00:00", `the extension "Diwali" must end after it starts`),
-  )
-  with_tool(() => {
-    write_file("plan.json", example_plan.replace(right, wrong))
-    expect run_command("plan.json readings.csv") == refused(1, "plan.json: {message}")
   })
 }
 
@@ -121,15 +83,6 @@ test "a reader that goes away ends the tool with 141" with scenarios {
   })
 }
 
-test "a mistyped year that is within the limit shows as one long gap" with scenarios {
-  with_tool(() => {
-    write_file("more.csv", header + "KEM Hospital,2029-09-25 22:00,60,50")
-    ran = run_command("plan.json readings.csv more.csv")
-    expect ran.stdout.contains("periods  2026-09-26 06:00  2029-09-25 22:00")
-    expect ran.stdout.lines().size == example_report.lines().size + 2
-  })
-}
-
 test "a New Year's Eve uses one extension, and the next night uses the next year's" with scenarios {
   plan = """
     \{"extensions_per_year": 1, "sites": \{"Park": "homes"},
@@ -157,48 +110,6 @@ test "a New Year's Eve uses one extension, and the next night uses the next year
 
         """,
     }
-  })
-}
-
-test "a site whose name ends in a space is refused in the plan" with scenarios {
-  name = each("Juhu ", "KEM Hospital ")
-  with_tool(() => {
-    write_file("plan.json", example_plan.replace(`"Lalbaug Market"`, "\"{name}\""))
-    write_file("readings.csv", header + "{name},2026-09-25 22:00,28800,50")
-    expect run_command("plan.json readings.csv")
-      == refused(1, "plan.json: the site \"{name}\" can't have a space at either end of its name")
-  })
-}
-
-fn with_notes(first: Str, last: Str) -> Text {
-  """
-    site,start,seconds,level,notes
-    KEM Hospital,2026-09-25 22:00,21600,38,{first}
-    KEM Hospital,2026-09-26 04:00,3600,95,
-    KEM Hospital,2026-09-26 05:00,3600,38,{last}
-
-    """
-}
-
-test "stray quotes in the notes are refused, and hide no rows" with scenarios {
-  (first, last) = each((`"`, `"`), (`"dhol starts`, `speaker 12"`))
-  with_tool(() => {
-    write_file("readings.csv", with_notes(first, last))
-    expect run_command("plan.json readings.csv") == refused(
-      1,
-      "readings.csv: line 2: a cell can't have a line break, so look for a stray quote",
-    )
-  })
-}
-
-test "a quoted note on one line is accepted, with CRLF line ends" with scenarios {
-  readings = with_notes(`"dhol, 12"" speaker"`, "").replace("\n", "\r\n")
-  with_tool(() => {
-    expect section(run_on(readings), "KEM Hospital") == """
-      KEM Hospital (silence): 86.0 dB in 480.00 measured minutes, 60.00 of them above the limit
-      Period  From              Until             Measured  Level  Limit  Minutes above  Verdict
-      night   2026-09-25 22:00  2026-09-26 06:00      100%   86.0   40.0          60.00  OVER
-      """
   })
 }
 
@@ -247,7 +158,7 @@ test "a gap after the last reading is listed up to its end" with scenarios {
   })
 }
 
-const quiet_night = "KEM Hospital,2026-09-25 22:00,28800,38\n"
+pub const quiet_night = "KEM Hospital,2026-09-25 22:00,28800,38\n"
 
 test "a gap inside a reading changes nothing" with scenarios {
   readings = header + quiet_night + "KEM Hospital,2026-09-25 23:00,21600,\n"
@@ -257,35 +168,6 @@ test "a gap inside a reading changes nothing" with scenarios {
       Period  From              Until             Measured  Level  Limit  Minutes above  Verdict
       night   2026-09-25 22:00  2026-09-26 06:00      100%   38.0   40.0           0.00  within
       """
-  })
-}
-
-test "a site's rows may span 3,660 days" with scenarios {
-  readings = header + quiet_night + "KEM Hospital,2036-10-02 21:00,3600,\n"
-  with_tool(() => {
-    expect section(run_on(readings), "KEM Hospital") == """
-      KEM Hospital (silence): 38.0 dB in 480.00 measured minutes, 0.00 of them above the limit
-      Period        From              Until             Measured  Level  Limit  Minutes above  Verdict
-      night         2026-09-25 22:00  2026-09-26 06:00      100%   38.0   40.0           0.00  within
-      7319 periods  2026-09-26 06:00  2036-10-02 22:00        0%      -      -              -  too little data
-      """
-  })
-}
-
-test "a site's rows are refused if they span any more, in one file or two" with scenarios {
-  (row, end) = each(
-    ("KEM Hospital,2036-10-02 21:00,3601,\n", "2036-10-02 22:00:01"),
-    ("KEM Hospital,9026-09-26 22:00,3600,50\n", "9026-09-26 23:00"),
-  )
-  files = each("both.csv", "night.csv late.csv", "late.csv night.csv")
-  with_tool(() => {
-    write_file("both.csv", header + quiet_night + row)
-    write_file("night.csv", header + quiet_night)
-    write_file("late.csv", header + row)
-    expect run_command("plan.json {files}") == refused(
-      1,
-      "the rows at \"KEM Hospital\" span more than 3,660 days, from 2026-09-25 22:00 to {end}",
-    )
   })
 }
 
@@ -605,65 +487,6 @@ test "an overlap is told with its site's whole name, which can't control the ter
   })
 }
 
-// The example's plan, with another end for Anant Chaturdashi in the residential zone.
-fn plan_until(end: Str) -> Text { example_plan.replace("2026-09-25 24:00", end) }
-
-fn runs_on(name: Str) -> CommandResult {
-  refused(1, "plan.json: the extension \"{name}\" runs on after its night ends (midnight is 24:00)")
-}
-
-const park_all_night = header + "Shivaji Park,2026-09-25 22:00,28800,52\n"
-
-test "an extension that ends after its night is refused" with scenarios {
-  end = each("2026-09-26 12:00", "2026-09-26 06:00:01", "2026-09-26 22:00")
-  with_tool(() => {
-    write_file("plan.json", plan_until(end))
-    write_file("readings.csv", park_all_night)
-    expect run_command("plan.json readings.csv") == runs_on("Anant Chaturdashi")
-  })
-}
-
-test "an extension that ends after its night is refused, though it wouldn't be granted"
-    with scenarios {
-  with_tool(() => {
-    write_file("plan.json", example_plan.replace("2026-11-08 24:00", "2026-11-09 12:00"))
-    expect run_command("plan.json readings.csv") == runs_on("Diwali")
-  })
-}
-
-test "an extension may end just as the day starts" with scenarios {
-  with_tool(() => {
-    write_file("plan.json", plan_until("2026-09-26 06:00"))
-    expect section(run_on(park_all_night), "Shivaji Park") == """
-      Shivaji Park (residential): 52.0 dB in 480.00 measured minutes, 0.00 of them above the limit
-      Period     From              Until             Measured  Level  Limit  Minutes above  Verdict
-      extension  2026-09-25 22:00  2026-09-26 06:00      100%   52.0   55.0           0.00  within
-      """
-  })
-}
-
-test "an extension may start in the daytime" with scenarios {
-  with_tool(() => {
-    write_file("plan.json", example_plan.replace("2026-11-08 22:00", "2026-11-08 06:00"))
-    expect run_command("plan.json readings.csv") == CommandResult { stdout: example_report }
-  })
-}
-
-test "an extension with hours in several nights, or in none, is refused for that" with scenarios {
-  plan = each(
-    plan_until("2026-09-26 23:00"),
-    plan_until("2026-09-27 12:00"),
-    plan_until("2026-09-25 12:00").replace("2026-09-25 22:00", "2026-09-25 08:00"),
-  )
-  with_tool(() => {
-    write_file("plan.json", plan)
-    expect run_command("plan.json readings.csv") == refused(
-      1,
-      `plan.json: the extension "Anant Chaturdashi" must have hours in exactly one night`,
-    )
-  })
-}
-
 const two_at_one_start = header + """
   KEM Hospital,2026-09-25 23:00,1,80
   KEM Hospital,2026-09-25 23:00,1,
@@ -837,45 +660,5 @@ test "each site's line has the stretch that a slow search finds" (shifts: List<S
     ran = run_command(command)
     expect ran.exit_code == 0
     expect ran.stderr == expected_line(:park, shifts) + expected_line(:hospital, shifts)
-  })
-}
-
-const one_loud_minute =
-  "KEM Hospital (silence): 70.0 dB in 1.00 measured minutes, 1.00 of them above the limit"
-
-test "spaces and tabs beside a quoted cell are ignored, in the header too" with scenarios {
-  readings = """
-    "site", "start", "seconds", "level"
-    "KEM Hospital" , "2026-09-25 23:00", 60, "70"
-    """
-  padded = readings.replace(", ", each(", ", "\t,\t"))
-  with_tool(() => {
-    expect section(run_on(padded), "KEM Hospital").lines()[0] == one_loud_minute
-  })
-}
-
-test "a quote after a space hides no rows" with scenarios {
-  with_tool(() => {
-    write_file(
-      "readings.csv",
-      """
-        site,start,seconds,level,note
-        KEM Hospital,2026-09-25 23:00,60,70, "drums
-        KEM Hospital,2026-09-25 23:01,60,90, stop"
-        """,
-    )
-    ran = run_command("plan.json readings.csv")
-    expect ran.exit_code == 1 and ran.stdout.is_empty() and ran.stderr.contains("line 2")
-  })
-}
-
-test "a blank row is skipped, however many cells it has, and counts as a line" with scenarios {
-  readings = " \n{header},,\nKEM Hospital,2026-09-25 23:00,60,70\n\t\n, ,\"\",,,\n"
-  with_tool(() => {
-    expect section(run_on(readings), "KEM Hospital").lines()[0] == one_loud_minute
-    write_file("readings.csv", readings + "KEM Hospital,,")
-    ran = run_command("plan.json readings.csv")
-    expect ran.exit_code == 1 and ran.stdout.is_empty()
-    expect ran.stderr.contains("a different number of cells") and ran.stderr.contains("line 7")
   })
 }
