@@ -1,4 +1,6 @@
-// These tests run the real main on a simulated machine.
+// The command's tests run the real main on a simulated machine. Each subject has a file in this
+// folder. This one has the fixtures and helpers that they share, and then the tests of a run as a
+// whole.
 import server/scenarios { CommandResult, run_command, start_command, write_file }
 
 pub const example_plan: Str = embed "../../example/plan.json"
@@ -6,10 +8,23 @@ pub const example_readings: Str = embed "../../example/readings.csv"
 pub const example_report: Str = embed "../../example/report.txt"
 pub const example_episodes: Str = embed "../../example/episodes.txt"
 pub const example_drums: Str = embed "../../example/drums.csv"
-const example_shifts: Str = embed "../../example/shifts.csv"
+pub const example_shifts: Str = embed "../../example/shifts.csv"
 
 pub const header = "site,start,seconds,level\n"
 
+pub const csv_header =
+  "site,zone,period,from,until,level,loudest,loudest_at,limit,seconds_above,period_verdict\n"
+
+pub const quiet_night = "KEM Hospital,2026-09-25 22:00,28800,38\n"
+pub const failed_extension = "Shivaji Park,2026-09-25 22:00,7200,\n"
+
+// The sites of generated rows, in the plan's order.
+pub table Place | spelled: Str {
+  park          | "Shivaji Park"
+  hospital      | "KEM Hospital"
+}
+
+// Runs the scene on a machine that has the example's plan.json and readings.csv.
 pub fn with_tool(scene: fn()) {
   scenarios.run(main, autostart: false, () => {
     write_file("plan.json", example_plan)
@@ -39,6 +54,19 @@ pub fn section(ran: CommandResult, name: Str) -> Text {
 
 pub fn with_rows_reversed(readings: Str) -> Text {
   header + readings.lines()[1..].reversed().join("\n")
+}
+
+// The line on standard error for a site that has an overlap.
+pub fn told(name: Str, seconds: Int, start: Str, end: Str) -> Text {
+  "noise: seconds measured more than once at \"{name}\": {seconds}, "
+    + "the longest stretch from {start} until {end}\n"
+}
+
+// Runs --handover on the readings, and checks that the order of their rows doesn't matter.
+pub fn handed_over(readings: Str, options: Str = "") -> CommandResult {
+  ran = run_on(readings, "--handover {options}")
+  expect run_on(with_rows_reversed(readings), "--handover {options}") == ran
+  ran
 }
 
 test "a missing file or operand exits with 2" with scenarios {
@@ -74,338 +102,5 @@ test "a reader that goes away ends the tool with 141" with scenarios {
     process = start_command("plan.json readings.csv")
     process.close_output()
     expect process.wait_for_exit(1m) == 141
-  })
-}
-
-pub const failed_extension = "Shivaji Park,2026-09-25 22:00,7200,\n"
-
-pub const quiet_night = "KEM Hospital,2026-09-25 22:00,28800,38\n"
-
-pub const csv_header =
-  "site,zone,period,from,until,level,loudest,loudest_at,limit,seconds_above,period_verdict\n"
-
-// The line on standard error for a site that has an overlap.
-fn told(name: Str, seconds: Int, start: Str, end: Str) -> Text {
-  "noise: seconds measured more than once at \"{name}\": {seconds}, "
-    + "the longest stretch from {start} until {end}\n"
-}
-
-// Runs --handover on the readings, and checks that the order of their rows doesn't matter.
-fn handed_over(readings: Str, options: Str = "") -> CommandResult {
-  ran = run_on(readings, "--handover {options}")
-  expect run_on(with_rows_reversed(readings), "--handover {options}") == ran
-  ran
-}
-
-test "the next volunteer takes over with --handover, and is refused without it" with scenarios {
-  with_tool(() => {
-    ran = handed_over(example_shifts)
-    expect section(ran, "KEM Hospital") == """
-      KEM Hospital (silence): 42.0 dB in 480.00 measured minutes, 240.00 of them above the limit
-      Period  From              Until             Measured  Level  Limit  Minutes above  Verdict
-      night   2026-09-25 22:00  2026-09-26 06:00      100%   42.0   40.0         240.00  OVER
-      """
-    expect ran.stderr == told("KEM Hospital", 300, "2026-09-26 02:00", "2026-09-26 02:05")
-    write_file("readings.csv", each(Text(example_shifts), with_rows_reversed(example_shifts)))
-    expect run_command("plan.json readings.csv")
-      == refused(1, `two readings at "KEM Hospital" both cover 2026-09-26 02:00`)
-  })
-}
-
-test "an episode ends where a quieter reading takes over" with scenarios {
-  readings = header + "Shivaji Park,2026-09-26 01:00,600,70\nShivaji Park,2026-09-26 01:05,600,44"
-  with_tool(() => {
-    ran = handed_over(readings, "--episodes")
-    expect section(ran, "Shivaji Park") == """
-      Shivaji Park (residential): 65.3 dB in 15.00 measured minutes, 5.00 of them above the limit
-      Period  From              Until             Level  Loudest  Loudest at        Limit  Minutes above  Period's verdict
-      night   2026-09-26 01:00  2026-09-26 01:05   70.0     70.0  2026-09-26 01:00   45.0           5.00  too little data
-      """
-    expect ran.stderr == told("Shivaji Park", 300, "2026-09-26 01:05", "2026-09-26 01:10")
-  })
-}
-
-test "of two meters' one-second rows the quieter counts, whichever file is first" with scenarios {
-  files = each("a.csv b.csv", "b.csv a.csv")
-  with_tool(() => {
-    write_file(
-      "a.csv",
-      header + """
-        KEM Hospital,2026-09-25 23:00:00,1,70
-        KEM Hospital,2026-09-25 23:00:01,1,72
-        KEM Hospital,2026-09-25 23:00:02,1,74
-        """,
-    )
-    write_file(
-      "b.csv",
-      header + """
-        KEM Hospital,2026-09-25 23:00:01,1,71
-        KEM Hospital,2026-09-25 23:00:02,1,75
-        KEM Hospital,2026-09-25 23:00:03,1,76
-        """,
-    )
-    expect run_command("--handover --episodes --csv plan.json {files}") == CommandResult {
-      stdout: csv_header
-        + "KEM Hospital,silence,night,2026-09-25 23:00:00,2026-09-25 23:00:04,73.4,76.0,"
-        + "2026-09-25 23:00:03,40.0,4,too little data\n",
-      stderr: told("KEM Hospital", 2, "2026-09-25 23:00:01", "2026-09-25 23:00:03"),
-    }
-  })
-}
-
-test "three readings hand over in turn, across a boundary" with scenarios {
-  readings = header + """
-    Lalbaug Market,2026-09-25 21:50,1200,80
-    Lalbaug Market,2026-09-25 21:55,1200,70
-    Lalbaug Market,2026-09-25 22:05,900,76.6
-    """
-  with_tool(() => {
-    ran = handed_over(readings)
-    expect section(ran, "Lalbaug Market") == """
-      Lalbaug Market (commercial): 76.3 dB in 30.00 measured minutes, 25.00 of them above the limit
-      Period     From              Until             Measured  Level  Limit  Minutes above  Verdict
-      day        2026-09-25 06:00  2026-09-25 22:00        1%   77.4   65.0          10.00  too little data
-      extension  2026-09-25 22:00  2026-09-26 01:00       11%   75.7   75.0          15.00  too little data
-      """
-    expect ran.stderr == told("Lalbaug Market", 1200, "2026-09-25 21:55", "2026-09-25 22:15")
-  })
-}
-
-test "the example's output is the same with --handover, however often it's given" with scenarios {
-  (options, expected) =
-    each(("--handover", example_report), ("--handover --episodes", example_episodes))
-  times = each(1, 2, 3)
-  overlaps = told("Lalbaug Market", 14400, "2026-09-25 21:30", "2026-09-26 01:30")
-    + told("Shivaji Park", 53400, "2026-09-25 22:30", "2026-09-26 06:00")
-    + told("KEM Hospital", 28800, "2026-09-25 22:00", "2026-09-26 06:00")
-  with_tool(() => {
-    expect run_command("{options} plan.json" + " readings.csv".repeat(times))
-      == CommandResult { stdout: expected, stderr: if times > 1 { overlaps } else { "" } }
-  })
-}
-
-test "a gap row takes over from nothing, and isn't an overlap" with scenarios {
-  readings = header + "KEM Hospital,2026-09-25 23:00,120,70\nKEM Hospital,2026-09-25 23:01,120,"
-  with_tool(() => {
-    ran = handed_over(readings)
-    expect section(ran, "KEM Hospital").lines()[0]
-      == "KEM Hospital (silence): 70.0 dB in 2.00 measured minutes, 2.00 of them above the limit"
-    expect ran.stderr.is_empty()
-  })
-}
-
-test "a one-minute check doesn't cost an all-night reading the rest of its night" with scenarios {
-  (start, end) = each(("22:00", "22:01"), ("23:00", "23:01"))
-  readings =
-    header + "KEM Hospital,2026-09-25 22:00,28800,60\nKEM Hospital,2026-09-25 {start},60,38"
-  with_tool(() => {
-    ran = handed_over(readings)
-    expect section(ran, "KEM Hospital") == """
-      KEM Hospital (silence): 60.0 dB in 480.00 measured minutes, 479.00 of them above the limit
-      Period  From              Until             Measured  Level  Limit  Minutes above  Verdict
-      night   2026-09-25 22:00  2026-09-26 06:00      100%   60.0   40.0         479.00  OVER
-      """
-    expect ran.stderr == told("KEM Hospital", 60, "2026-09-25 {start}", "2026-09-25 {end}")
-  })
-}
-
-test "other mistakes are refused with --handover, and no overlap is told" with scenarios {
-  row = each(
-    "Juhu,2026-09-25 22:00,60,50",
-    "KEM Hospital,2026-09-25 22:00,60,999",
-    "KEM Hospital,2062-09-25 22:00,60,50",
-  )
-  with_tool(() => {
-    write_file("more.csv", header + row)
-    ran = run_command("--handover plan.json readings.csv readings.csv more.csv")
-    expect ran.exit_code == 1 and ran == run_command("plan.json readings.csv more.csv")
-  })
-}
-
-test "an overlap is told with its site's whole name, which can't control the terminal"
-    with scenarios {
-  long = "दादर".repeat(200)
-  (in_plan, cell, shown) =
-    each((long, long, long), (Text(`a\u001b`), Text("a\u{1b}"), Text(`a\x1b`)))
-  with_tool(() => {
-    write_file("plan.json", example_plan.replace("KEM Hospital", in_plan))
-    expect handed_over(example_shifts.replace("KEM Hospital", cell)).stderr
-      == told(shown, 300, "2026-09-26 02:00", "2026-09-26 02:05")
-  })
-}
-
-const two_at_one_start = header + """
-  KEM Hospital,2026-09-25 23:00,1,80
-  KEM Hospital,2026-09-25 23:00,1,
-  Shivaji Park,2026-09-25 23:00,1,60
-  KEM Hospital,2026-09-25 23:00,1,38
-
-  """
-
-fn lost_seconds(file: Str, line: Int, name: Str, start: Str) -> CommandResult {
-  refused(
-    1,
-    "{file}: line {line}: three readings at \"{name}\" start at {start}, "
-      + "so the starts may have lost their seconds",
-  )
-}
-
-test "with --handover, a file with three readings that start together is refused" with scenarios {
-  rows = two_at_one_start.replace(",38", each(",38", ",80"))
-  options = each("--handover", "--handover --episodes", "--handover --episodes --csv")
-  with_tool(() => {
-    write_file("hour.csv", rows + "KEM Hospital,2026-09-25 23:00,1,80")
-    expect run_command("{options} plan.json hour.csv")
-      == lost_seconds("hour.csv", 6, "KEM Hospital", "2026-09-25 23:00")
-    expect run_command("plan.json hour.csv")
-      == refused(1, `two readings at "KEM Hospital" both cover 2026-09-25 23:00`)
-  })
-}
-
-test "two readings may start together in a file, however often it's given" with scenarios {
-  times = each(1, 3)
-  with_tool(() => {
-    write_file("hour.csv", two_at_one_start)
-    ran = run_command("--handover plan.json" + " hour.csv".repeat(times))
-    expect ran.exit_code == 0
-    expect section(ran, "KEM Hospital").lines()[0]
-      == "KEM Hospital (silence): 38.0 dB in 0.02 measured minutes, 0.00 of them above the limit"
-    expect ran.stderr.ends_with(told("KEM Hospital", 1, "2026-09-25 23:00", "2026-09-25 23:00:01"))
-  })
-}
-
-table Place | spelled: Str {
-  park      | "Shivaji Park"
-  hospital  | "KEM Hospital"
-}
-
-// Few values, so that rows often start together, or only a second or a day apart.
-table Start | shown: Str            | also_typed: Str {
-  midnight  | "2026-09-26 00:00"    | "2026-09-25 24:00"
-  just_past | "2026-09-26 00:00:01" | "2026-09-26T00:00:01"
-  next_day  | "2026-09-27 00:00"    | "2026-09-27 00:00:00"
-}
-
-type Few = Int where 1 <= it <= 3
-
-// A row with no loudness is a gap.
-data Logged { place: Place, start: Start, is_retyped: Bool, seconds: Few, loudness: Few? }
-
-fn file_of(rows: [Logged]) -> Text {
-  header
-    + rows
-      .map(row => {
-        start = if row.is_retyped { row.start.also_typed } else { row.start.shown }
-        level = if row.loudness is some(loudness) { "{30 * loudness}" } else { "" }
-        "{row.place.spelled},{start},{row.seconds},{level}\n"
-      })
-      .join("")
-}
-
-fn has_three_together(rows: [Logged]) -> Bool {
-  readings = rows.filter(row => row.loudness is not none)
-  readings.group_by(row => (row.place, row.start)).any((_, together) => together.size >= 3)
-}
-
-test "with --handover, files are refused just if one has three readings that start together" (
-  first: List<Logged>,
-  second: List<Logged>,
-) with scenarios {
-  with_tool(() => {
-    write_file("a.csv", file_of(first))
-    write_file("b.csv", file_of(second))
-    ran = run_command("--handover plan.json a.csv b.csv a.csv")
-    for (file, rows) in [("a.csv", first), ("b.csv", second)] {
-      for index, row in rows {
-        if has_three_together(rows[..index + 1]) {
-          expect ran == lost_seconds(file, index + 2, row.place.spelled, row.start.shown)
-          return
-        }
-      }
-    }
-
-    expect ran.exit_code == 0
-  })
-}
-
-test "a night that a mistyped date replaced is told as the longest stretch" with scenarios {
-  readings = header + """
-    KEM Hospital,2026-09-24 22:00,14700,38
-    KEM Hospital,2026-09-25 02:00,14400,44
-    KEM Hospital,2026-09-25 22:00,28800,70
-    KEM Hospital,2026-09-25 22:00,28800,38
-    """
-  with_tool(() => {
-    ran = handed_over(readings)
-    expect section(ran, "KEM Hospital") == """
-      KEM Hospital (silence): 40.4 dB in 960.00 measured minutes, 240.00 of them above the limit
-      Period  From              Until             Measured  Level  Limit  Minutes above  Verdict
-      night   2026-09-24 22:00  2026-09-25 06:00      100%   42.0   40.0         240.00  OVER
-      day     2026-09-25 06:00  2026-09-25 22:00        0%      -   50.0              -  too little data
-      night   2026-09-25 22:00  2026-09-26 06:00      100%   38.0   40.0           0.00  within
-      """
-    expect ran.stderr == told("KEM Hospital", 29100, "2026-09-25 22:00", "2026-09-26 06:00")
-  })
-}
-
-test "a stretch runs on across periods and readings, and the earlier of two is told"
-    with scenarios {
-  readings = header + """
-    Shivaji Park,2026-09-26 05:50,600,70
-    Shivaji Park,2026-09-26 05:55,600,44
-    Shivaji Park,2026-09-26 06:00,600,50
-    Shivaji Park,2026-09-26 08:00,600,60
-    Shivaji Park,2026-09-26 08:00,600,60
-    """
-  with_tool(() => {
-    expect handed_over(readings).stderr
-      == told("Shivaji Park", 1200, "2026-09-26 05:55", "2026-09-26 06:05")
-  })
-}
-
-// These lie in 30 seconds around the end of a night, so that they often touch, overlap and tie.
-type Offset = Int where 0 <= it <= 20
-type Length = Int where 1 <= it <= 10
-data Shift { place: Place, offset: Offset, length: Length, is_gap: Bool }
-
-fn near_dawn(offset: Int) -> Text {
-  first = noise_limits.parse_time("2026-09-26 05:59:50") else panic("that's a time")
-  format_time(first + offset)
-}
-
-// Works out a site's line on standard error, second by second.
-fn expected_line(place: Place, shifts: [Shift]) -> Text {
-  readings = shifts.filter(one => one.place == place and not one.is_gap)
-  var total = 0, run = 0, longest = 0, end = 0
-  for second in 0..30 {
-    covering = readings.count(one => one.offset <= second < one.offset + one.length)
-    run = if covering > 1 { run + 1 } else { 0 }
-    if run > 0 { total += 1 }
-    if run > longest {
-      longest = run
-      end = second + 1
-    }
-  }
-
-  if total == 0 { return "" }
-  told(place.spelled, total, near_dawn(end - longest), near_dawn(end))
-}
-
-// Each row has a file of its own, since any number of them may start together.
-test "each site's line has the stretch that a slow search finds" (shifts: List<Shift>)
-    with scenarios {
-  with_tool(() => {
-    write_file("none.csv", header)
-    var command = "--handover plan.json none.csv"
-    for index, one in shifts {
-      level = if one.is_gap { "" } else { "60" }
-      row = "{one.place.spelled},{near_dawn(one.offset)},{one.length},{level}"
-      write_file("{index}.csv", header + row)
-      command += " {index}.csv"
-    }
-
-    ran = run_command(command)
-    expect ran.exit_code == 0
-    expect ran.stderr == expected_line(:park, shifts) + expected_line(:hospital, shifts)
   })
 }
