@@ -127,6 +127,32 @@ test "a caller who doesn't ask for handovers is refused" {
   expect shifts.episodes() fails :measured_twice("KEM Hospital", _)
 }
 
+test "a caller can check a site's name before adding to it" {
+  empty = Survey(parse_plan(example_plan.utf8_lossy()))
+  expect empty.check_site("KEM Hospital") succeeds
+  empty.check_site("Juhu") catch problem {
+    expect "{problem}" == `the site "Juhu" isn't in the plan`
+    return
+  }
+
+  panic("the site was accepted")
+}
+
+test "a caller whose report is refused for an overlap still gets the overlap" {
+  var meters = Survey(parse_plan(example_plan.utf8_lossy()))
+  meters.add("KEM Hospital", Reading { span: span_of("25 23:00", "25 23:01"), level: 70 })
+  meters.add("KEM Hospital", Reading { span: span_of("25 23:00:30", "25 23:01:30"), level: 50 })
+  expect meters.overlaps()["KEM Hospital"] == 30
+  expect meters.overlap_details()["KEM Hospital"]
+    == OverlapDetails { seconds: 30, longest_stretch: span_of("25 23:00:30", "25 23:01") }
+  _ = meters.report() catch problem {
+    expect "{problem}" == `two readings at "KEM Hospital" both cover 2026-09-25 23:00:30`
+    return
+  }
+
+  panic("the readings were accepted")
+}
+
 test "a caller's plan is refused if an extension ends after its night" {
   plan = parse_plan(example_plan.utf8_lossy().replace("2026-11-08 24:00", "2026-11-09 12:00"))
   _ = Survey(plan) catch problem {

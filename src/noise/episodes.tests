@@ -108,6 +108,21 @@ test "episodes with fewer than 60 loud seconds, or --shortest, are only counted"
   })
 }
 
+test "short episodes are added up before they're rounded" with scenarios {
+  readings = header + """
+    KEM Hospital,2026-09-25 23:00,1,70
+    KEM Hospital,2026-09-25 23:10,1,70
+    KEM Hospital,2026-09-25 23:20,1,70
+    """
+  with_tool(() => {
+    expect episodes_of(readings) == no_market_or_park + """
+      KEM Hospital (silence): 70.0 dB in 0.05 measured minutes, 0.05 of them above the limit
+      Short episodes not listed: 3, with 0.05 minutes above
+
+      """
+  })
+}
+
 test "--csv has every episode, and quotes a name that needs it" with scenarios {
   (in_plan, cell) =
     each((`"Shivaji Park"`, "Shivaji Park"), (`"Park, \"north\" gate"`, `"Park, ""north"" gate"`))

@@ -190,6 +190,38 @@ test "with --handover, a file with three readings that start together is refused
   })
 }
 
+test "three readings with one start come after their file's other mistakes, and before the next's"
+    with scenarios {
+  three = header + "KEM Hospital,2026-09-25 23:00,1,80\n".repeat(3)
+  juhu = "Juhu,2026-09-25 23:00,1,60\n"
+  with_tool(() => {
+    write_file("a.csv", three + juhu)
+    expect run_command("--handover plan.json a.csv")
+      == refused(1, `a.csv: line 5: the site "Juhu" isn't in the plan`)
+    write_file("a.csv", three)
+    write_file("b.csv", header + juhu)
+    expect run_command("--handover plan.json a.csv b.csv")
+      == lost_seconds("a.csv", 4, "KEM Hospital", "2026-09-25 23:00")
+  })
+}
+
+// README.md gives this limit. The rows began 30 seconds apart.
+test "30-second rows that have lost their seconds are accepted, and the quieter of each pair counts"
+    with scenarios {
+  readings = header + """
+    KEM Hospital,2026-09-25 23:00,30,80
+    KEM Hospital,2026-09-25 23:00,30,38
+    KEM Hospital,2026-09-25 23:01,30,38
+    KEM Hospital,2026-09-25 23:01,30,80
+    """
+  with_tool(() => {
+    ran = handed_over(readings)
+    expect section(ran, "KEM Hospital").lines()[0]
+      == "KEM Hospital (silence): 38.0 dB in 1.00 measured minutes, 0.00 of them above the limit"
+    expect ran.stderr == told("KEM Hospital", 60, "2026-09-25 23:00", "2026-09-25 23:00:30")
+  })
+}
+
 test "two readings may start together in a file, however often it's given" with scenarios {
   times = each(1, 3)
   with_tool(() => {

@@ -76,6 +76,13 @@ test "a missing file or operand exits with 2" with scenarios {
   })
 }
 
+test "options are checked before any file is read" with scenarios {
+  with_tool(() => {
+    expect run_command("--dip 5 missing.json missing.csv")
+      == refused(2, "--dip needs --episodes (see --help)")
+  })
+}
+
 // Changes one byte of a valid input, or truncates the input there.
 test "damaged input gives either a whole report or a message" (
   is_plan: Bool,

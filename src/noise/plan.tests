@@ -66,6 +66,18 @@ test "an extension that ends after its night is refused, though it wouldn't be g
   })
 }
 
+test "an extension with hours in several nights is named before an earlier one that runs on"
+    with scenarios {
+  plan = example_plan
+    .replace("2026-09-19 24:00", "2026-09-20 12:00")
+    .replace("2026-11-08 24:00", "2026-11-09 24:00")
+  with_tool(() => {
+    write_file("plan.json", plan)
+    expect run_command("plan.json readings.csv")
+      == refused(1, `plan.json: the extension "Diwali" must have hours in exactly one night`)
+  })
+}
+
 test "an extension may end just as the day starts" with scenarios {
   with_tool(() => {
     write_file("plan.json", plan_until("2026-09-26 06:00"))

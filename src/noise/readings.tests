@@ -55,6 +55,16 @@ test "a blank row is skipped, however many cells it has, and counts as a line" w
   })
 }
 
+test "a wrong header is refused at its own line, after any blank rows" with scenarios {
+  with_tool(() => {
+    write_file("readings.csv", "\n \n,,\nsite,start,level\n")
+    expect run_command("plan.json readings.csv") == refused(
+      1,
+      "readings.csv: line 4: the first row must name the columns site, start, seconds and level",
+    )
+  })
+}
+
 // Quotes.
 
 test "a quoted note on one line is accepted, with CRLF line ends" with scenarios {
@@ -102,6 +112,21 @@ test "a quote after a space hides no rows" with scenarios {
     )
     ran = run_command("plan.json readings.csv")
     expect ran.exit_code == 1 and ran.stdout.is_empty() and ran.stderr.contains("line 2")
+  })
+}
+
+test "a quote that's never closed is named before an earlier mistake" with scenarios {
+  readings = header + """
+    KEM Hospital,2026-09-25 23:00,60,loud
+    , ,
+    "KEM Hospital,2026-09-25 23:01,60,70
+    """
+  with_tool(() => {
+    write_file("readings.csv", readings)
+    expect run_command("plan.json readings.csv") == refused(
+      1,
+      "readings.csv: line 4: a cell can't have a line break, so look for a stray quote",
+    )
   })
 }
 

@@ -8,6 +8,20 @@ test "the example gives its report" with scenarios {
   })
 }
 
+test "readings are rounded before they're averaged" with scenarios {
+  readings = header + """
+    Shivaji Park,2026-09-27 22:00,14400,45.05
+    Shivaji Park,2026-09-28 02:00,14400,44.96
+    """
+  with_tool(() => {
+    expect section(run_on(readings), "Shivaji Park") == """
+      Shivaji Park (residential): 45.1 dB in 480.00 measured minutes, 240.00 of them above the limit
+      Period  From              Until             Measured  Level  Limit  Minutes above  Verdict
+      night   2026-09-27 22:00  2026-09-28 06:00      100%   45.1   45.0         240.00  OVER
+      """
+  })
+}
+
 test "a New Year's Eve uses one extension, and the next night uses the next year's" with scenarios {
   plan = """
     \{"extensions_per_year": 1, "sites": \{"Park": "homes"},
