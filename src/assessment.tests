@@ -1,11 +1,11 @@
+import ./helpers { readings_of }
 import ./local_time { Time }
 
 const residential = Limits { day: 55, night: 45, extension: 65 }
 
 // Assesses a period that runs from second 0 to second 1000, of which 75% has to be measured.
 fn assessed(readings: [(Time, Time, Level)], kind: Kind = :night) -> Assessment {
-  series =
-    Series(readings.map(((start, end, level)) => Reading { span: Span { start, end }, level }))
+  series = Series(readings_of(readings))
   assess(series, Period { kind, span: Span { start: 0, end: 1000 } }, residential, 75)
 }
 

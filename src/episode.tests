@@ -1,11 +1,10 @@
 import ./assessment { Limits }
 import ./decibels { Decibels }
-import ./series { Reading }
+import ./helpers { readings_of }
 
 // Finds the episodes of a night that runs from second 0 to second 100, with a limit of 45.
 fn found(readings: [(Time, Time, Level)], dip: Size = 10) -> List<Episode> {
-  series =
-    Series(readings.map(((start, end, level)) => Reading { span: Span { start, end }, level }))
+  series = Series(readings_of(readings))
   night = Period { kind: :night, span: Span { start: 0, end: 100 } }
   row = assessment.assess(series, night, Limits { day: 55, night: 45, extension: 65 }, 75)
   find_in(series, row, dip)

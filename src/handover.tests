@@ -1,11 +1,7 @@
 import ./decibels { Decibels, Level }
-import ./helpers { span_of }
+import ./helpers { readings_of, span_of }
 import ./local_time { Time }
 import ./series { Series }
-
-fn readings_of(rows: [(Time, Time, Level)]) -> List<Reading> {
-  rows.map(((start, end, level)) => Reading { span: Span { start, end }, level })
-}
 
 fn expect_parts(rows: [(Time, Time, Level)], parts: [(Time, Time, Level)]) {
   expect hand_over(readings_of(rows)) == readings_of(parts)
@@ -56,13 +52,10 @@ test "readings may reach the ends of the calendar, or be none at all" {
 data Drawn { start: u8, length: u8, level: u8 }
 
 fn crowded(drawn: [Drawn]) -> List<Reading> {
-  drawn.map(one => {
+  readings_of(drawn.map(one => {
     start = Int(one.start) % 40
-    Reading {
-      span: Span { start, end: start + 1 + one.length % 20 },
-      level: Decibels(50 + Int(one.level) % 3),
-    }
-  })
+    (start, start + 1 + one.length % 20, Decibels(50 + Int(one.level) % 3))
+  }))
 }
 
 test "each second has the level that a slow search finds" (drawn: List<Drawn>) {

@@ -1,7 +1,9 @@
 // Shorthand for the other tests.
 import time { Date }
+import ./decibels { Level }
 import ./hours { Hours }
-import ./local_time { Span, StatedSpan, StatedTime }
+import ./local_time { Span, StatedSpan, StatedTime, Time }
+import ./series { Reading }
 
 pub const usual_hours = Hours { day_starts: 6 * 3600, night_starts: 22 * 3600 }
 
@@ -12,3 +14,13 @@ pub fn span_of(start: Str, end: Str) -> StatedSpan {
 }
 
 pub fn date(text: Str) -> Date { Date.parse(text) else panic("not a date") }
+
+// Each row has a start and an end in seconds, and a level.
+pub fn readings_of(rows: [(Time, Time, Level)]) -> List<Reading> {
+  rows.map(((start, end, level)) => Reading { span: Span { start, end }, level })
+}
+
+// Each row has a start and an end such as "2026-09-25 22:00", and a level.
+pub fn dated_readings(rows: [(Str, Str, Level)]) -> List<Reading> {
+  readings_of(rows.map(((start, end, level)) => (time_at(start), time_at(end), level)))
+}

@@ -1,8 +1,7 @@
-import ./helpers { span_of, usual_hours }
+import ./helpers { dated_readings, readings_of, span_of, usual_hours }
 
 fn findings(readings: [(Str, Str, Level)], gaps: [StatedSpan] = []) -> Findings {
-  series =
-    Series(readings.map(((start, end, level)) => Reading { span: span_of(start, end), level }))
+  series = Series(dated_readings(readings))
   timetable = Timetable {
     hours: usual_hours,
     extended: [span_of("2026-09-25 22:00", "2026-09-25 24:00")],
@@ -33,11 +32,7 @@ test "a site with no readings has no periods" {
 }
 
 test "the extent runs from the earliest start to the latest end, in any order" {
-  readings = [(40, 60), (0, 10), (60, 70), (10, 30)].map(((start, end)) => Reading {
-    span: Span { start, end },
-    level: 50,
-  })
-
+  readings = readings_of([(40, 60, 50), (0, 10, 50), (60, 70, 50), (10, 30, 50)])
   expect extent_of(readings, []) == Span { start: 0, end: 70 }
   expect extent_of(readings, [Span { start: -5, end: 90 }, Span { start: 75, end: 80 }])
     == Span { start: -5, end: 90 }
