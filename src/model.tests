@@ -59,7 +59,8 @@ data Measured { gap: Slots?, length: Slots, level: Loudness, turn: u8 }
 type Start = Int where 0 <= it <= 5 * slots_per_day
 data Failed { site: Site, start: Start, length: Slots, turn: u8 }
 
-// With handovers, so may a reading. Its start is on a coarser grid, so that some start together.
+// So may a relief, which is a reading that only a survey with handovers is given. Its start is on a
+// coarser grid, so that some start together.
 type Shift = Int where 0 <= it <= 30
 data Relief { site: Site, shift: Shift, length: Slots, level: Loudness, turn: u8 }
 
@@ -69,23 +70,20 @@ data World {
   allowed: Night,
   coverage: Coverage,
   declared: List<Declared>,
-  may_run_on: Bool = false,       // Whether an extension may be declared to end after its night.
   measured: [List<Measured>; 4],  // Each site has its own.
   failed: List<Failed>,
   dip: Dip,
-  handover: Bool,
-  reliefs: List<Relief>,  // These are given only with handovers.
 } where dusk < dawn + slots_per_day
 
 // These lay out the inputs, for both the model and the library.
 
 // An extension may take in the daytime before its night, and with `may_run_on` the daytime after
 // it, but no other night.
-fn World.slots_of(self, declared: Declared) -> (Int, Int) {
+fn World.slots_of(self, declared: Declared, may_run_on: Bool = false) -> (Int, Int) {
   midnight = declared.night * slots_per_day
   slot = midnight + @dusk + Int(declared.slot) % (slots_per_day - @dusk + @dawn)
   start = max(slot - (declared.before else 0), midnight + @dawn)
-  latest_end = midnight + slots_per_day + (if @may_run_on { @dusk } else { @dawn })
+  latest_end = midnight + slots_per_day + (if may_run_on { @dusk } else { @dawn })
   end = min(slot + 1 + (declared.after else 0), latest_end)
   (start, end)
 }
@@ -93,7 +91,7 @@ fn World.slots_of(self, declared: Declared) -> (Int, Int) {
 data Heard { site: Site, start: Int, end: Int, level: Int?, turn: u8 }
 
 // Readings follow one another for five days, which is past the last night that can be declared.
-fn World.readings(self, site: Site) -> List<Heard> {
+fn World.readings(self, site: Site, reliefs: [Relief]) -> List<Heard> {
   var readings = List<Heard>(), at = 0
   for one in @measured[Int(site)] {
     if at > 5 * slots_per_day { break }
@@ -102,7 +100,7 @@ fn World.readings(self, site: Site) -> List<Heard> {
     at += one.length
   }
 
-  for one in @reliefs.filter(one => @handover and one.site == site) {
+  for one in reliefs.filter(one => one.site == site) {
     start = 12 * one.shift
     readings.push(Heard { site, start, end: start + one.length, level: one.level, turn: one.turn })
   }
@@ -110,7 +108,7 @@ fn World.readings(self, site: Site) -> List<Heard> {
   readings
 }
 
-fn World.rows(self, site: Site) -> List<Heard> {
+fn World.rows(self, site: Site, reliefs: [Relief]) -> List<Heard> {
   gaps = @failed.filter(one => one.site == site).map(one => Heard {
     site,
     start: one.start,
@@ -119,7 +117,7 @@ fn World.rows(self, site: Site) -> List<Heard> {
     turn: one.turn,
   })
 
-  @readings(site) + gaps
+  @readings(site, reliefs) + gaps
 }
 
 fn span(start: Int, end: Int) -> Span {
@@ -132,7 +130,7 @@ fn span(start: Int, end: Int) -> Span {
 fn World.is_declared(self, night: Int) -> Bool { @declared.any(one => one.night == night) }
 
 fn World.runs_on(self, declared: Declared) -> Bool {
-  @slots_of(declared).1 > (declared.night + 1) * slots_per_day + @dawn
+  @slots_of(declared, may_run_on: true).1 > (declared.night + 1) * slots_per_day + @dawn
 }
 
 fn World.is_granted(self, night: Int) -> Bool {
@@ -160,10 +158,10 @@ fn average(levels: [Int]) -> Level? {
 }
 
 // The start and the level of each reading that covers a slot, for each slot that was measured.
-fn World.covering(self, site: Site) -> Map<Int, List<(Int, Int)>> {
+fn readings_by_slot(rows: [Heard]) -> Map<Int, List<(Int, Int)>> {
   var covering = Map<Int, List<(Int, Int)>>()
-  for one in @readings(site) {
-    level = one.level else panic("a reading has a level")
+  for one in rows {
+    level = one.level else continue
     for slot in one.start..one.end { covering.get_or_insert(slot, []).push((one.start, level)) }
   }
 
@@ -172,8 +170,8 @@ fn World.covering(self, site: Site) -> Map<Int, List<(Int, Int)>> {
 
 // The level of each measured slot, earliest first. It's that of the newest reading, or of the
 // quietest if several are as new.
-fn World.heard(self, site: Site) -> Map<Int, Int> {
-  covering = @covering(site)
+fn levels_by_slot(rows: [Heard]) -> Map<Int, Int> {
+  covering = readings_by_slot(rows)
   Map.of(covering.keys().sorted(), slot => {
     newest = covering[slot].map(one => one.0).max()
     levels = covering[slot].filter(one => one.0 == newest).map(one => one.1)
@@ -181,13 +179,13 @@ fn World.heard(self, site: Site) -> Map<Int, Int> {
   })
 }
 
-fn World.expected_overlap(self, site: Site) -> Int {
-  @covering(site).count((_, readings) => readings.size > 1) * slot_seconds
+fn expected_overlap(rows: [Heard]) -> Int {
+  readings_by_slot(rows).count((_, readings) => readings.size > 1) * slot_seconds
 }
 
 // Tries each slot that was measured more than once as a start, earliest first.
-fn World.expected_stretch(self, site: Site) -> Span? {
-  twice = Set.of(@covering(site).filter_map((slot, readings) => {
+fn expected_stretch(rows: [Heard]) -> Span? {
+  twice = Set.of(readings_by_slot(rows).filter_map((slot, readings) => {
     if readings.size > 1 { slot } else { none }
   }))
 
@@ -204,10 +202,10 @@ fn World.expected_stretch(self, site: Site) -> Span? {
   longest
 }
 
-fn World.expected_site(self, site: Site) -> SiteReport {
-  heard = @heard(site)
+fn World.expected_site(self, site: Site, rows: [Heard]) -> SiteReport {
+  heard = levels_by_slot(rows)
   var reported = Set<Int>()
-  for row in @rows(site) {
+  for row in rows {
     for slot in row.start..row.end { reported.add(slot) }
   }
 
@@ -301,7 +299,7 @@ fn World.late_night(self, night: Int) -> LateNight {
 
 // The library.
 
-fn World.plan(self) -> Plan {
+fn World.plan(self, may_run_on: Bool = false) -> Plan {
   Plan {
     hours: Hours { day_starts: @dawn * slot_seconds, night_starts: @dusk * slot_seconds },
     zones: Map.of(
@@ -317,7 +315,7 @@ fn World.plan(self) -> Plan {
     ),
     sites: Map.of(Site.all, site => (Text(site.name), Text(site.zone.name))),
     extensions: @declared.map(one => {
-      (start, end) = @slots_of(one)
+      (start, end) = @slots_of(one, may_run_on)
       zones = one.zones.map(zone => Text(zone.name))
       Extension { name: one.name.name, zones, span: span(start, end) }
     }),
@@ -326,9 +324,9 @@ fn World.plan(self) -> Plan {
   }
 }
 
-fn World.survey(self) -> Survey {
-  var survey = Survey(@plan(), @handover)
-  for one in Site.all.flat_map(site => @rows(site)).sorted_by(one => one.turn) {
+fn World.survey(self, handover: Bool, reliefs: [Relief] = []) -> Survey {
+  var survey = Survey(@plan(), handover)
+  for one in Site.all.flat_map(site => @rows(site, reliefs)).sorted_by(one => one.turn) {
     during = span(one.start, one.end)
     match one.level {
       some(level) => survey.add(one.site.name, Reading { span: during, level: Decibels(level) })
@@ -339,38 +337,36 @@ fn World.survey(self) -> Survey {
   survey
 }
 
-fn compare_with_model(world: World) {
-  survey = world.survey()
+fn compare_with_model(world: World, handover: Bool, reliefs: [Relief] = []) {
+  survey = world.survey(handover, reliefs)
   report = survey.report()
-  expect report.sites == Site.all.map(site => world.expected_site(site))
+  sites = Site.all.map(site => (site, world.rows(site, reliefs)))
+  expect report.sites == sites.map(((site, rows)) => world.expected_site(site, rows))
   expect report.years == [2026, 2027].filter_map(year => world.expected_year(year))
-  expect survey.episodes(world.dip * slot_seconds) == Site.all.map(site => {
-    expected = world.expected_site(site)
-    heard = world.heard(site)
+  expect survey.episodes(world.dip * slot_seconds) == sites.map(((site, rows)) => {
+    expected = world.expected_site(site, rows)
+    heard = levels_by_slot(rows)
     episodes = expected.findings.periods.flat_map(row => world.expected_episodes(heard, row))
     SiteEpisodes { site: expected, episodes }
   })
 
   expect survey.overlaps().map((name, seconds) => (name, seconds))
-    == Site.all.map(site => (Text(site.name), world.expected_overlap(site)))
+    == sites.map(((site, rows)) => (Text(site.name), expected_overlap(rows)))
   expect survey.overlap_details().map((name, one) => (name, one.seconds, one.longest_stretch))
-    == Site.all.map(
-      site => (Text(site.name), world.expected_overlap(site), world.expected_stretch(site))
+    == sites.map(
+      ((site, rows)) => (Text(site.name), expected_overlap(rows), expected_stretch(rows))
     )
 }
 
-test "a survey agrees with the model" (world: World) {
-  compare_with_model(World { ..world, handover: false, may_run_on: false })
+test "a survey agrees with the model" (world: World) { compare_with_model(world, handover: false) }
+
+test "a survey with handovers agrees with the model" (world: World, reliefs: List<Relief>) {
+  compare_with_model(world, handover: true, reliefs)
 }
 
-test "a survey with handovers agrees with the model" (world: World) {
-  compare_with_model(World { ..world, handover: true, may_run_on: false })
-}
-
-test "a plan is refused just if an extension ends after its night" (drawn: World) {
-  world = World { ..drawn, may_run_on: true }
+test "a plan is refused just if an extension ends after its night" (world: World) {
   expected = world.declared.first_where(one => world.runs_on(one))
-  _ = Survey(world.plan()) catch problem {
+  _ = Survey(world.plan(may_run_on: true)) catch problem {
     expect expected is some(first) and problem == :runs_past_night(first.name.name)
     return
   }
@@ -379,8 +375,8 @@ test "a plan is refused just if an extension ends after its night" (drawn: World
 }
 
 test "handovers change nothing where no readings overlap" (world: World) {
-  plain = World { ..world, handover: false, may_run_on: false }.survey()
-  asked = World { ..world, handover: true, may_run_on: false, reliefs: [] }.survey()
+  plain = world.survey(handover: false)
+  asked = world.survey(handover: true)
   expect asked.report() == plain.report() and asked.episodes() == plain.episodes()
 }
 
@@ -389,7 +385,7 @@ test "handovers change nothing where no readings overlap" (world: World) {
 test "a busy survey agrees with the model, wherever its nights begin and end" {
   (dawn, dusk) = each((18, 66), (18, slots_per_day), (1, slots_per_day), (0, 66), (0, 71))
   everywhere: Zones = [:wards, :shops, :homes]
-  compare_with_model(World {
+  world = World {
     dawn,
     dusk,
     allowed: each(0, 1, 2),
@@ -409,15 +405,18 @@ test "a busy survey agrees with the model, wherever its nights begin and end" {
       Failed { site: :park, start: 70, length: 5, turn: 255 },
     ],
     dip: 7,
-    handover: each(false, true),
-    reliefs: List.filled_by(150, index => Relief {
-      site: Site.all[index % 4],
-      shift: index * 7 % 31,
-      length: 1 + index * 11 % 40,
-      level: 40 + index * 13 % 41,
-      turn: u8.wrap(index * 59),
-    }),
+  }
+
+  reliefs = List.filled_by(150, index => Relief {
+    site: Site.all[index % 4],
+    shift: index * 7 % 31,
+    length: 1 + index * 11 % 40,
+    level: 40 + index * 13 % 41,
+    turn: u8.wrap(index * 59),
   })
+
+  handover = each(false, true)
+  compare_with_model(world, handover, if handover { reliefs } else { [] })
 }
 
 // Readings of one length, with a short gap now and then.
