@@ -1,7 +1,7 @@
 // Judging one period at one site.
 import ./decibels { Level }
 import ./local_time { Span }
-import ./series { Reading, Series, seconds_in }
+import ./series { Reading, Series, are_in_sequence, seconds_in }
 import ./timetable { Kind, Period }
 
 // The share of a period, in percent, that has to be measured before it gets a verdict.
@@ -103,9 +103,7 @@ pub proof fn parts_add_up(readings: [Reading], span: Span, limit: Level) {
 
 // Readings that don't overlap can't measure more of a span than has passed when the last one ends.
 pub proof fn fits_in_span(readings: [Reading], span: Span) {
-  require every later in 1..readings.size {
-    readings[later - 1].span.end <= readings[later].span.start
-  }
+  require are_in_sequence(readings)
 
   spec until = if readings.last() is some(last) { min(last.span.end, span.end) } else { span.start }
   claim readings.sum(reading => seconds_in(reading, span)) <= max(0, until - span.start)

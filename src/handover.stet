@@ -1,7 +1,9 @@
 // Deciding which reading counts where a site's readings overlap, as they do when one volunteer
 // takes over from another.
 import ./local_time { Span, Time }
-import ./series { Reading, in_order, is_measured, seconds_in, times_measured }
+import ./series {
+  Reading, are_in_sequence, in_order, is_measured, never_overlap, seconds_in, times_measured,
+}
 
 // Returns the parts of the readings that count, earliest first. Each second goes to the newest
 // reading that covers it, or to the quietest of those that started together. So an older reading
@@ -151,10 +153,6 @@ pub spec fn counted(readings: [Reading], handover: Bool) -> [Reading] {
   if handover { hand_over(readings) } else { readings }
 }
 
-pub spec fn never_overlap(readings: [Reading]) -> Bool {
-  every second: Int { times_measured(readings, second) <= 1 }
-}
-
 // Every reading lies between these times, which are a trillion seconds either side of 1970.
 const start_of_time = -1_000_000_000_000
 const end_of_time = 1_000_000_000_000
@@ -211,12 +209,6 @@ pub spec fn is_rightful(part: Reading, readings: [Reading]) -> Bool {
 pub spec fn gives_way(reading: Reading, other: Reading) -> Bool {
   reading.span.start < other.span.start
     or (reading.span.start == other.span.start and reading.level >= other.level)
-}
-
-pub spec fn are_in_sequence(readings: [Reading]) -> Bool {
-  every later in 0..readings.size {
-    every earlier in 0..later { readings[earlier].span.end <= readings[later].span.start }
-  }
 }
 
 spec fn are_in_turn(readings: [Reading]) -> Bool {

@@ -5,11 +5,9 @@ import time { Date }
 import ./calendar { Calendar, YearUsage }
 import ./decibels { Level }
 import ./episode { are_site_episodes, during }
-import ./handover {
-  OverlapDetails, counted, hand_over, never_overlap, same_in_any_order, seconds_measured_twice,
-}
+import ./handover { OverlapDetails, counted, hand_over, same_in_any_order, seconds_measured_twice }
 import ./local_time { StatedSpan }
-import ./series { Reading, in_order, is_loud, is_measured, seconds_in, times_measured }
+import ./series { Reading, in_order, is_loud, is_measured, never_overlap }
 import ./site { are_within_max_days, spans_of }
 import ./survey { Plan, Report, SiteEpisodes, SiteReport, Survey }
 import ./timetable { Period }
@@ -123,7 +121,7 @@ pub fn report_on(plan: Plan, submitted: [Submitted], handover: Bool) -> Report {
     one.findings.runs_from_first_to_last(spans_at(submitted, one.name))
   } by {
     prove survey.gaps_at(one.name) == gaps_at(submitted, one.name)
-    same_periods(submitted, one, survey.readings_at(one.name))
+    periods_cover_given_rows(submitted, one, survey.readings_at(one.name))
   }
 
   spec calendar = survey.own_calendar()
@@ -285,7 +283,7 @@ fn survey_of(plan: Plan, submitted: [Submitted], handover: Bool) -> Survey {
     are_within_max_days(spans_of(survey.readings_at(name), survey.gaps_at(name)))
       == are_within_max_days(spans_at(submitted, name))
   } by {
-    same_days(submitted, name)
+    kept_rows_span_given_days(submitted, name)
   }
 
   survey
@@ -363,8 +361,7 @@ pub spec fn spans_at(submitted: [Submitted], name: Str) -> [StatedSpan] {
 pub spec fn fit_plan(submitted: [Submitted], plan: Plan, handover: Bool) -> Bool {
   submitted.all(one => plan.sites.has(one.site)) and every name, _ in plan.sites {
     are_within_max_days(spans_at(submitted, name))
-      and (handover
-        or every second: Int { times_measured(readings_at(submitted, name), second) <= 1 })
+      and (handover or never_overlap(readings_at(submitted, name)))
   }
 }
 
@@ -417,14 +414,14 @@ proof fn each_row_is_kept(submitted: [Submitted], name: Str) {
   }
 }
 
-proof fn same_days(submitted: [Submitted], name: Str) {
+proof fn kept_rows_span_given_days(submitted: [Submitted], name: Str) {
   spec kept = spans_of(readings_at(submitted, name), gaps_at(submitted, name))
   claim are_within_max_days(kept) == are_within_max_days(spans_at(submitted, name))
 
   each_row_is_kept(submitted, name)
 }
 
-proof fn same_periods(submitted: [Submitted], one: SiteReport, sorted: [Reading]) {
+proof fn periods_cover_given_rows(submitted: [Submitted], one: SiteReport, sorted: [Reading]) {
   spec readings = readings_at(submitted, one.name)
   spec gaps = gaps_at(submitted, one.name)
 

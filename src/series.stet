@@ -25,10 +25,7 @@ pub spec fn seconds_in(reading: Reading, span: Span) -> Int {
 pub data Overlap { at: Time }
 
 pub type Series { pub readonly readings: List<Reading> }
-  // The readings are in order, and no second is measured twice.
-  claim every later in 0..@readings.size {
-    every earlier in 0..later { @readings[earlier].span.end <= @readings[later].span.start }
-  }
+  claim are_in_sequence(@readings)
 
 // The readings may be in any order.
 pub fn Series.new(take readings: List<Reading>) -> Series {
@@ -36,10 +33,7 @@ pub fn Series.new(take readings: List<Reading>) -> Series {
   claim if succeeds { result.readings == in_order(old readings) }
 
   // Readings are refused just if some second is in two of them, and the failure names one that is.
-  claim if succeeds {
-    every second: Int { times_measured(old readings, second) <= 1 }
-  }
-
+  claim if succeeds { never_overlap(old readings) }
   claim if fails overlap { times_measured(old readings, overlap.at) >= 2 }
 
   readings.sort_by(reading => reading.span.start)
@@ -48,10 +42,7 @@ pub fn Series.new(take readings: List<Reading>) -> Series {
     if at < readings[index - 1].span.end { fail Overlap { at } }
   }
 
-  prove every second: Int { times_measured(old readings, second) <= 1 } by {
-    measured_once(readings, second)
-  }
-
+  proof measured_once(readings)
   Series { readings }
 }
 
@@ -71,6 +62,18 @@ pub spec fn times_measured(readings: [Reading], second: Int) -> Int {
   readings.count(reading => reading.span.has(second))
 }
 
+// No second is measured twice.
+pub spec fn never_overlap(readings: [Reading]) -> Bool {
+  every second: Int { times_measured(readings, second) <= 1 }
+}
+
+// The readings are in order, and don't overlap.
+pub spec fn are_in_sequence(readings: [Reading]) -> Bool {
+  every later in 0..readings.size {
+    every earlier in 0..later { readings[earlier].span.end <= readings[later].span.start }
+  }
+}
+
 // Returns the parts of the readings that lie in the span. A gap adds nothing.
 pub fn Series.cut(self, span: Span) -> List<Sound> {
   claim result == @readings.filter_map(reading => reading.part_in(span))
@@ -82,21 +85,16 @@ pub fn Series.cut(self, span: Span) -> List<Sound> {
 pub fn Series.reaching_into(self, span: Span) -> [Reading] {
   claim every reading in result { @readings.has(reading) and seconds_in(reading, span) > 0 }
   claim every reading in @readings { seconds_in(reading, span) == 0 or result.has(reading) }
-  claim every later in 0..result.size {
-    every earlier in 0..later { result[earlier].span.end <= result[later].span.start }
-  }
+  claim are_in_sequence(result)
 
   first = @readings.partition_point(reading => reading.span.end <= span.start)
   past = @readings.partition_point(reading => reading.span.start < span.end)
   @readings[first..past]
 }
 
-proof fn measured_once(readings: [Reading], second: Int) {
-  require every later in 0..readings.size {
-    every earlier in 0..later { readings[earlier].span.end <= readings[later].span.start }
-  }
+proof fn measured_once(readings: [Reading]) {
+  require are_in_sequence(readings)
+  claim never_overlap(readings)
 
-  claim times_measured(readings, second) <= 1
-
-  if not readings.is_empty() { measured_once(readings[..readings.size - 1], second) }
+  if not readings.is_empty() { measured_once(readings[..readings.size - 1]) }
 }

@@ -115,7 +115,7 @@ pub spec fn Findings.has_level_of(self, readings: [Reading]) -> Bool {
 }
 
 // Readings that measure the same seconds span the same days and periods, however they're cut up.
-pub proof fn same_days(parts: [Reading], readings: [Reading], gaps: [StatedSpan]) {
+pub proof fn parts_keep_within_days(parts: [Reading], readings: [Reading], gaps: [StatedSpan]) {
   require every second: Int { is_measured(parts, second) == is_measured(readings, second) }
   require are_within_max_days(spans_of(readings, gaps))
   claim are_within_max_days(spans_of(parts, gaps))
@@ -123,7 +123,7 @@ pub proof fn same_days(parts: [Reading], readings: [Reading], gaps: [StatedSpan]
   covered_by(parts, readings, gaps)
 }
 
-pub proof fn same_periods(
+pub proof fn parts_have_same_periods(
   findings: Findings,
   parts: [Reading],
   readings: [Reading],

@@ -3,12 +3,10 @@
 import ./assessment { Coverage, Limits }
 import ./calendar { Calendar, Extension, NotOneNight, RunsPastNight, YearUsage }
 import ./episode { Episode, are_site_episodes, default_dip }
-import ./handover {
-  OverlapDetails, counted, hand_over, never_overlap, overlap_in, seconds_measured_twice,
-}
+import ./handover { OverlapDetails, counted, hand_over, overlap_in, seconds_measured_twice }
 import ./hours { Hours }
 import ./local_time { StatedSpan, Time, seconds_per_day }
-import ./series { Reading, Series, in_order, is_measured, times_measured }
+import ./series { Reading, Series, in_order, is_measured, never_overlap, times_measured }
 import ./site { Findings, are_within_max_days, is_extent_of, spans_of }
 import ./timetable { max_days }
 
@@ -167,7 +165,7 @@ pub fn Survey.report(self) -> Report fails Problem {
   claim if succeeds {
     every _, entry in @sites {
       are_within_max_days(spans_of(entry.readings, entry.gaps))
-        and (@handover or every second: Int { times_measured(entry.readings, second) <= 1 })
+        and (@handover or never_overlap(entry.readings))
     }
   }
 
@@ -203,9 +201,9 @@ pub fn Survey.report(self) -> Report fails Problem {
 
     series = @series_of(entry.readings) catch overlap { fail :measured_twice(name, overlap.at) }
     timetable = @calendar.timetable(entry.zone)
-    proof site.same_days(series.readings, entry.readings, entry.gaps)
+    proof site.parts_keep_within_days(series.readings, entry.readings, entry.gaps)
     findings = site.assess(series, entry.gaps, timetable, entry.limits, @min_coverage)
-    proof site.same_periods(findings, series.readings, entry.readings, entry.gaps)
+    proof site.parts_have_same_periods(findings, series.readings, entry.readings, entry.gaps)
     prove @is_site_report(SiteReport { name, zone: entry.zone, findings })
     sites.push(SiteReport { name, zone: entry.zone, findings })
   }
@@ -220,7 +218,7 @@ pub fn Survey.episodes(self, dip: Size = default_dip) -> List<SiteEpisodes> fail
   claim never panics except [decibels.energy_average]
   claim succeeds == every _, entry in @sites {
     are_within_max_days(spans_of(entry.readings, entry.gaps))
-      and (@handover or every second: Int { times_measured(entry.readings, second) <= 1 })
+      and (@handover or never_overlap(entry.readings))
   }
 
   claim if succeeds { result.map(found => found.site) == @report().sites }
