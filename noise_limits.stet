@@ -10,9 +10,9 @@ import ./src/decibels
 import ./src/episode
 import ./src/episodes_csv
 import ./src/episodes_text
-import ./src/handover
 import ./src/hours
 import ./src/local_time
+import ./src/overlap
 import ./src/plan_file
 import ./src/readings_file
 import ./src/report_text
@@ -48,7 +48,7 @@ pub type YearUsage = calendar.YearUsage
 pub type LateNight = calendar.LateNight
 pub type SiteEpisodes = survey.SiteEpisodes
 pub type Episode = episode.Episode
-pub type OverlapDetails = handover.OverlapDetails
+pub type OverlapDetails = overlap.OverlapDetails
 
 // Levels and times.
 pub type Decibels = decibels.Decibels

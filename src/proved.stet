@@ -5,8 +5,9 @@ import time { Date }
 import ./calendar { Calendar, YearUsage }
 import ./decibels { Level }
 import ./episode { are_site_episodes, during }
-import ./handover { OverlapDetails, counted, hand_over, same_in_any_order, seconds_measured_twice }
+import ./handover { counted, hand_over, same_parts_in_any_order }
 import ./local_time { StatedSpan }
+import ./overlap { OverlapDetails, same_overlap_in_any_order, seconds_measured_twice }
 import ./series { Reading, in_order, is_loud, is_measured, never_overlap }
 import ./site { are_within_max_days, spans_of }
 import ./survey { Plan, Report, SiteEpisodes, SiteReport, Survey }
@@ -246,7 +247,8 @@ pub proof fn any_order_counts_the_same(given: [Submitted], shuffled: [Submitted]
     times_given(shuffled, name, reading)
   }
 
-  proof same_in_any_order(readings, others)
+  same_parts_in_any_order(readings, others)
+  same_overlap_in_any_order(readings, others)
 }
 
 fn survey_of(plan: Plan, submitted: [Submitted], handover: Bool) -> Survey {

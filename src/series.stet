@@ -22,7 +22,7 @@ pub spec fn seconds_in(reading: Reading, span: Span) -> Int {
 
 // Two readings both cover the second `at`. Keeping both would count it twice, and nothing says
 // which is right.
-pub data Overlap { at: Time }
+pub data MeasuredTwice { at: Time }
 
 pub type Series { pub readonly readings: List<Reading> }
   claim are_in_sequence(@readings)
@@ -34,12 +34,12 @@ pub fn Series.new(take readings: List<Reading>) -> Series {
 
   // Readings are refused just if some second is in two of them, and the failure names one that is.
   claim if succeeds { never_overlap(old readings) }
-  claim if fails overlap { times_measured(old readings, overlap.at) >= 2 }
+  claim if fails twice { times_measured(old readings, twice.at) >= 2 }
 
   readings.sort_by(reading => reading.span.start)
   for index in 1..readings.size {
     at = readings[index].span.start
-    if at < readings[index - 1].span.end { fail Overlap { at } }
+    if at < readings[index - 1].span.end { fail MeasuredTwice { at } }
   }
 
   proof measured_once(readings)

@@ -13,16 +13,16 @@ test "a gap has no sound" {
 }
 
 test "a second that is measured twice is refused" {
-  expect Series(readings_of([(9, 20, 60), (0, 10, 50)])) fails Overlap { at: 9 }
-  expect Series(readings_of([(0, 10, 50), (0, 10, 50)])) fails Overlap { at: 0 }
+  expect Series(readings_of([(9, 20, 60), (0, 10, 50)])) fails MeasuredTwice { at: 9 }
+  expect Series(readings_of([(0, 10, 50), (0, 10, 50)])) fails MeasuredTwice { at: 0 }
   nested = readings_of([(0, 90, 50), (95, 99, 50), (40, 41, 50)])
-  expect Series(nested) fails Overlap { at: 40 }
+  expect Series(nested) fails MeasuredTwice { at: 40 }
 }
 
 test "readings are refused only for a second that really is in two" (drawn: List<(u8, u8)>) {
   readings = readings_of(drawn.map(((start, length)) => (start, Int(start) + length % 8 + 1, 50)))
-  _ = Series(readings) catch overlap {
-    expect readings.count(one => one.span.has(overlap.at)) >= 2
+  _ = Series(readings) catch twice {
+    expect readings.count(one => one.span.has(twice.at)) >= 2
     return
   }
 }

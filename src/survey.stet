@@ -3,9 +3,10 @@
 import ./assessment { Coverage, Limits }
 import ./calendar { Calendar, Extension, NotOneNight, RunsPastNight, YearUsage }
 import ./episode { Episode, are_site_episodes, default_dip }
-import ./handover { OverlapDetails, counted, hand_over, overlap_in, seconds_measured_twice }
+import ./handover { counted, hand_over }
 import ./hours { Hours }
 import ./local_time { StatedSpan, Time, seconds_per_day }
+import ./overlap { OverlapDetails, overlap_in, seconds_measured_twice }
 import ./series { Reading, Series, in_order, is_measured, never_overlap, times_measured }
 import ./site { Findings, are_within_max_days, is_extent_of, spans_of }
 import ./timetable { max_days }
@@ -199,7 +200,7 @@ pub fn Survey.report(self) -> Report fails Problem {
   for name, entry in @sites {
     invariant every one in sites { @is_site_report(one) }
 
-    series = @series_of(entry.readings) catch overlap { fail :measured_twice(name, overlap.at) }
+    series = @series_of(entry.readings) catch twice { fail :measured_twice(name, twice.at) }
     timetable = @calendar.timetable(entry.zone)
     proof site.parts_keep_within_days(series.readings, entry.readings, entry.gaps)
     findings = site.assess(series, entry.gaps, timetable, entry.limits, @min_coverage)
@@ -277,7 +278,7 @@ fn Survey.series_of(self, readings: [Reading]) -> Series {
   }
 
   claim if succeeds { @handover or never_overlap(readings) }
-  claim if fails overlap { not @handover and times_measured(readings, overlap.at) >= 2 }
+  claim if fails twice { not @handover and times_measured(readings, twice.at) >= 2 }
 
   if @handover { Series(hand_over(readings)) } else { Series(readings) }
 }
