@@ -197,34 +197,31 @@ pub fn episodes_on(
   sites
 }
 
-// No overlap goes untold, and none is told of the wrong site or of a gap.
-pub fn overlaps_on(plan: Plan, submitted: [Submitted], handover: Bool) -> Map<Text, Int> {
+// What a survey's `overlaps` and `overlap_details` return.
+pub data Overlaps { seconds: Map<Text, Int>, details: Map<Text, OverlapDetails> }
+
+pub fn overlaps_on(plan: Plan, submitted: [Submitted], handover: Bool) -> Overlaps {
   claim succeeds == (plan.fits_together() and submitted.all(one => plan.sites.has(one.site)))
-  claim if succeeds { result.keys() == plan.sites.keys() }
+  claim if succeeds {
+    result.seconds.keys() == plan.sites.keys() and result.details.keys() == plan.sites.keys()
+  }
+
+  // No overlap goes untold, and none is told of the wrong site or of a gap.
   claim if succeeds {
     every name, _ in plan.sites {
-      result.get(name) == seconds_measured_twice(readings_at(submitted, name))
+      result.seconds.get(name) == seconds_measured_twice(readings_at(submitted, name))
     }
   }
 
-  survey_of(plan, submitted, handover).overlaps()
-}
-
-// Every second of a site's stretch was measured more than once there, and it has no longer one.
-pub fn overlap_details_on(
-  plan: Plan,
-  submitted: [Submitted],
-  handover: Bool,
-) -> Map<Text, OverlapDetails> {
-  claim succeeds == (plan.fits_together() and submitted.all(one => plan.sites.has(one.site)))
-  claim if succeeds { result.keys() == plan.sites.keys() }
+  // Every second of a site's stretch was measured more than once there, and it has no longer one.
   claim if succeeds {
     every name, _ in plan.sites {
-      result.get(name) is some(found) and found.describes(readings_at(submitted, name))
+      result.details.get(name) is some(found) and found.describes(readings_at(submitted, name))
     }
   }
 
-  survey_of(plan, submitted, handover).overlap_details()
+  survey = survey_of(plan, submitted, handover)
+  Overlaps { seconds: survey.overlaps(), details: survey.overlap_details() }
 }
 
 // In whatever order the rows are given, a site's figures go by the same readings, with handovers

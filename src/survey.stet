@@ -250,9 +250,7 @@ pub fn Survey.overlaps(self) -> Map<Text, Int> {
   claim result.keys() == @sites.keys()
   claim every name, entry in @sites { result.get(name) == seconds_measured_twice(entry.readings) }
 
-  var overlaps = Map<Text, Int>()
-  for name, entry in @sites { overlaps[name] = overlap_in(entry.readings).seconds }
-  overlaps
+  Map.of(@overlap_details().entry_list(), entry => (entry.key, entry.value.seconds))
 }
 
 // Returns what `overlaps` does, with each site's longest stretch of those seconds.
