@@ -48,6 +48,8 @@ pub fn Calendar.new(hours: Hours, nights_per_year: Size, extensions: [Extension]
       and result.extensions == extensions
   }
 
+  // Going over the extensions twice decides which mistake is named. One that doesn't have exactly
+  // one night comes before any that runs past its night, wherever they are in the plan.
   declared = extensions.map(extension => {
     hours.only_night_in(extension.span) else fail NotOneNight { extension: extension.name }
   })

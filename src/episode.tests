@@ -54,7 +54,8 @@ test "of equally loud readings, the first is the loudest" {
   expect found([(9, 12, 80), (0, 3, 70), (3, 6, 80), (6, 9, 70)]).map(one => one.loudest_at) == [3]
 }
 
-// A slow model, written from the ticket's words. It has a level, or none, for each second.
+// A slow model, written from the rules under "Episodes" in README.md. It has a level, or none, for
+// each second.
 
 // Says if two seconds are loud, with nothing but an allowed dip between them.
 fn are_joined(levels: [Int?], earlier: Int, later: Int, dip: Int) -> Bool {

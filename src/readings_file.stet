@@ -4,7 +4,8 @@ import ./decibels
 import ./local_time { Span, StatedSpan, StatedTime }
 import ./series { Reading }
 
-// A row with an empty level is a gap, which has a span but no reading.
+// A row with an empty level is a gap, which has a span but no reading. Any other row has the same
+// span in both places, and both have to stay, as the library's callers may read either.
 pub data Entry { line: Int, site: Text, span: StatedSpan, reading: Reading? }
 
 pub table Fault | message: Str {

@@ -42,7 +42,7 @@ fn periods_table(periods: [Assessment]) -> Text {
   var rows: List<List<Text>> = [headings]
   for run in periods.chunks_by(period => period.level is none) {
     if run[0].level is none and run.size > 1 {
-      rows.push(gap_row(run))
+      rows.push(unmeasured_periods_row(run))
     } else {
       rows += run.map(period_row)
     }
@@ -67,7 +67,7 @@ fn period_row(row: Assessment) -> List<Text> {
 }
 
 // One row stands for a run of unmeasured periods, such as the weeks between two festivals.
-fn gap_row(run: [Assessment]) -> List<Text> {
+fn unmeasured_periods_row(run: [Assessment]) -> List<Text> {
   start = local_time.format(run[0].period.span.start)
   end = local_time.format(run[run.size - 1].period.span.end)
   ["{run.size} periods", start, end, "0%", "-", "-", "-", verdict_text(none)]

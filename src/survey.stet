@@ -146,7 +146,8 @@ pub fn Survey.add_gap(edit self, site_name: Str, gap: StatedSpan) fails Problem 
   found.gaps.push(gap)
 }
 
-// Refuses a name that `add` and `add_gap` would refuse.
+// Refuses a name that `add` and `add_gap` would refuse. The command doesn't need this, but it has
+// to stay for the library's callers.
 pub fn Survey.check_site(self, site_name: Str) fails Problem {
   claim terminates
   claim never panics

@@ -132,7 +132,8 @@ test "a quote that's never closed is named before an earlier mistake" with scena
 
 // How many days a site's rows may span.
 
-test "a mistyped year that is within the limit shows as one long gap" with scenarios {
+test "a mistyped year that is within the limit shows as a run of unmeasured periods"
+    with scenarios {
   with_tool(() => {
     write_file("more.csv", header + "KEM Hospital,2029-09-25 22:00,60,50")
     ran = run_command("plan.json readings.csv more.csv")
