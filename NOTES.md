@@ -43,14 +43,12 @@ These are the rules that neither SPEC.md nor README.md gives.
   counted from the readings as they were given, identical ones included.
 
 ### The report and the episodes
-- The verdict goes by the average. Minutes above go by each reading, so a period that's within can have
-  some. A poorly covered period still shows the level and the minutes above of what was measured.
 - The whole plan has one allowance. A granted night uses one extension, however many zones or
   declarations it has, and whether or not anyone measured it.
 - A zone's extensions that overlap or touch make one period. The parts of a night on either side of an
   extension are two periods, each averaged and judged by itself.
-- A run of unmeasured periods is printed as one row. A site with only gap rows has its "no readings"
-  line and then its table, and one with no rows has just the line.
+- A site with only gap rows has its "no readings" line and then its table. One with no rows has just
+  the line.
 - Its dips can bring an episode's level down to the limit or below. It's still an episode.
 - Each episode is short or not by itself, even if the end of a period cut it from another. The short
   ones' seconds are added up before they're rounded to minutes.

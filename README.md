@@ -1,33 +1,104 @@
 # Festival Night Noise Limits
 
-A library and a small command for street noise measured in festival season. It cuts meter readings
-at day, night and extension boundaries, averages each period by sound energy (Leq), judges it against
-its zone's limit, and counts the year's late nights. It also lists the noisy episodes, for a complaint.
+This program is for volunteers who measure street noise in festival season, when the hours for
+loudspeakers change from night to night. You give it your meter readings and the rules that were in
+force. It tells you, for each site, which days and nights were over their limit and for how long, and
+how many of the year's late nights have been used. It can also list the noisy episodes, for a complaint.
+It comes as a command, and as a library for Stet programs.
 
-## The command
+## A first example
+
+Build the command from the top of this folder:
 
     stet build src/noise/main.stet -o tmp/noise
-    tmp/noise example/plan.json example/readings.csv
 
-That prints [example/report.txt](example/report.txt), from made-up readings. Here is part of it:
+It needs two files. The **readings** say what was measured. In these made-up ones, the first row says
+that a meter at Lalbaug Market read 96.4 dB for the 7,200 seconds from 21:30. The row with no level is a
+**gap**, in which nothing was measured.
 
+    $ cat example/readings.csv
+    site,start,seconds,level
+    Lalbaug Market,2026-09-25 21:30,7200,96.4
+    Lalbaug Market,2026-09-25 23:30,7200,72.0
+    Shivaji Park,2026-09-25 22:00,1200,57.5
+    Shivaji Park,2026-09-25 22:20,600,
+    Shivaji Park,2026-09-25 22:30,7200,52.0
+    Shivaji Park,2026-09-26 00:30,19800,41.3
+    Shivaji Park,2026-11-08 22:00,7200,53.0
+    Shivaji Park,2026-11-09 00:00,18000,42.0
+    KEM Hospital,2026-09-25 22:00,7200,48.0
+    KEM Hospital,2026-09-26 00:00,21600,38.5
+
+The **plan** gives each zone's limits in dB and each site's zone. It also lists the **extensions**, which
+are the night hours in which a festival is allowed a higher limit.
+
+    $ cat example/plan.json
+    {
+      "extensions_per_year": 2,
+      "zones": {
+        "commercial": { "day": 65, "night": 55, "extension": 75 },
+        "residential": { "day": 55, "night": 45 },
+        "silence": { "day": 50, "night": 40 }
+      },
+      "sites": {
+        "Lalbaug Market": "commercial",
+        "Shivaji Park": "residential",
+        "KEM Hospital": "silence"
+      },
+      "extensions": [
+        { "name": "Gauri Visarjan", "zones": ["commercial", "residential"],
+          "from": "2026-09-19 22:00", "until": "2026-09-19 24:00" },
+        { "name": "Anant Chaturdashi", "zones": ["residential"],
+          "from": "2026-09-25 22:00", "until": "2026-09-25 24:00" },
+        { "name": "Anant Chaturdashi", "zones": ["commercial"],
+          "from": "2026-09-25 22:00", "until": "2026-09-26 01:00" },
+        { "name": "Diwali", "zones": ["commercial", "residential"],
+          "from": "2026-11-08 22:00", "until": "2026-11-08 24:00" }
+      ]
+    }
+
+Give the command the plan and then the readings, and it prints the report:
+
+    $ tmp/noise example/plan.json example/readings.csv
     Lalbaug Market (commercial): 93.4 dB in 240.00 measured minutes, 150.00 of them above the limit
     Period     From              Until             Measured  Level  Limit  Minutes above  Verdict
     day        2026-09-25 06:00  2026-09-25 22:00        3%   96.4   65.0          30.00  too little data
     extension  2026-09-25 22:00  2026-09-26 01:00      100%   93.4   75.0          90.00  OVER
     night      2026-09-26 01:00  2026-09-26 06:00       10%   72.0   55.0          30.00  too little data
 
+    Shivaji Park (residential): 48.5 dB in 890.00 measured minutes, 170.00 of them above the limit
+    Period      From              Until             Measured  Level  Limit  Minutes above  Verdict
+    extension   2026-09-25 22:00  2026-09-26 00:00       91%   53.7   55.0          20.00  within
+    night       2026-09-26 00:00  2026-09-26 06:00      100%   44.1   45.0          30.00  within
+    87 periods  2026-09-26 06:00  2026-11-08 22:00        0%      -      -              -  too little data
+    night       2026-11-08 22:00  2026-11-09 06:00       87%   48.3   45.0         120.00  OVER
+
+    KEM Hospital (silence): 43.2 dB in 480.00 measured minutes, 120.00 of them above the limit
+    Period  From              Until             Measured  Level  Limit  Minutes above  Verdict
+    night   2026-09-25 22:00  2026-09-26 06:00      100%   43.2   40.0         120.00  OVER
+
     Extensions in 2026: 2 of 2 used
     Night of 2026-09-19  granted             Gauri Visarjan
     Night of 2026-09-25  granted             Anant Chaturdashi
     Night of 2026-11-08  REFUSED, none left  Diwali
 
-It exits with 0 after a report, whatever the verdicts, with 1 for a mistake in the plan or the
-readings, with 2 for a wrong command line or an unreadable file, and with 3 if output was lost, or 141
-if its reader closed the pipe. Exit code 3 is only for standard output, so a line that's lost on
-standard error doesn't change the code. Files have to be UTF-8.
+Each row of a site's table is a **period**, which is one stretch of day, night or extension time. A run
+of periods that nobody measured shares one row.
 
-**The plan** is JSON, as in [example/plan.json](example/plan.json).
+- **Measured** is the share of the period that the readings cover. A gap never counts as silence.
+- **Level** is the average of what was measured. It's taken by sound energy (Leq), since decibels can't
+  be averaged directly.
+- **Minutes above** is how long the readings were above the limit. It goes by each reading, so a period
+  that's within its limit can have some.
+- **Verdict** is OVER if the level is above the limit, and otherwise "within". A period with too little
+  data gets no verdict, though it still shows what was measured.
+
+This plan allows two late nights a year, so Diwali's extension is refused, and Shivaji Park is held to
+its night limit on 8 November.
+
+## Writing your own files
+
+**The plan** is a JSON file with these fields.
 
 | Field | Meaning | Default |
 |-|-|-|
@@ -38,34 +109,23 @@ standard error doesn't change the code. Files have to be UTF-8.
 | `day_starts`, `night_starts` | The ordinary boundaries | `06:00`, `22:00` |
 | `min_coverage_percent` | How much of a period has to be measured for a verdict | 75 |
 
-An extension may start in the daytime, but has to end by the time that the next day starts, even if it
-wouldn't be granted. So midnight typed as `12:00` is refused, by the command and by the library.
-
 **The readings** are one or more CSV files, with rows in any order. Each row gives the `level` in dB
 at a `site` for some `seconds` from its `start`. An empty level is a gap, whose periods are reported
 even if nothing else was measured in them. All times are on the local clock, with no offset:
 `2026-09-25 22:00`, `2026-09-25T22:00:30` or `2026-09-25 24:00`.
 
-To withdraw a bad reading, empty its level. Adding a gap row over it withdraws nothing, as the reading
-still counts. A file that was cut short in its last level, so that `70` became `7` or a gap, can't be
-told from a whole one.
-
-Spaces and tabs around a cell are ignored, whether or not it's quoted. A row whose cells are all blank
-is skipped, however many it has, before the header too, and still counts in line numbers. Any other row
-has to have as many cells as the header.
-
-Every row, the header too, has to be on one line. A file with a line break inside a cell is refused,
-as that can't be told from stray quotes that would hide rows. So is a plan with one in a site's name.
-
-One site's rows, gaps included and across all files, may span 3,660 days at most, from the earliest
-start to the latest end. More is taken for a mistyped year, and is refused by the command and by the
-library's `report()`.
-
 ## Episodes
 
 A complaint has to say from when until when, and how loud. `--episodes` prints that in place of the
-report, from the same files, and with the same refusals and exit codes. In
-[example/drums.csv](example/drums.csv), drums play over midnight, and again at 02:00 with a pause:
+report, from the same files, and with the same refusals and exit codes. In these readings, drums play
+over midnight, and again at 02:00 with a pause:
+
+    $ cat example/drums.csv
+    site,start,seconds,level
+    Shivaji Park,2026-09-25 23:59:30,90,70
+    Shivaji Park,2026-09-26 02:00,30,60
+    Shivaji Park,2026-09-26 02:00:30,10,44
+    Shivaji Park,2026-09-26 02:00:40,25,62
 
     $ tmp/noise --episodes --shortest 45 example/plan.json example/drums.csv
     Lalbaug Market (commercial): no readings
@@ -106,9 +166,13 @@ report, from the same files, and with the same refusals and exit codes. In
 ## Handovers
 
 Two readings that cover the same second at one site are refused, unless you give `--handover`. It's
-for volunteers who work in shifts, and applies to the report and to both forms of the episodes. In
-[example/shifts.csv](example/shifts.csv), the second meter starts at 02:00, five minutes before the
-first one stops:
+for volunteers who work in shifts, and applies to the report and to both forms of the episodes. In these
+readings, the second meter starts at 02:00, five minutes before the first one stops:
+
+    $ cat example/shifts.csv
+    site,start,seconds,level
+    KEM Hospital,2026-09-25 22:00,14700,38
+    KEM Hospital,2026-09-26 02:00,14400,44
 
     $ tmp/noise --handover --episodes example/plan.json example/shifts.csv
     Lalbaug Market (commercial): no readings
@@ -128,17 +192,12 @@ first one stops:
 - A gap row takes over from nothing.
 - Levels, coverage, minutes above, verdicts and episodes all go by the readings as they are after that.
 
-One file may have at most two readings that start in the same second at one site, whatever their
-lengths and levels. More suggest that a spreadsheet saved 23:00:17 as 23:00, which would leave only each
-minute's quietest row. So `--handover` refuses that file, and names the first line that makes a third.
-Gap rows don't count, and each file is counted by itself, so three meters that start together need more
-than one file. The library has no such limit.
-
 An overlap may also be a mistyped date or site. So after its output, a run that succeeds writes a line
 like the last one above to standard error, for each site that has an overlap, in the plan's order. A
 second is in that number once, however many readings cover it. The stretch is the longest unbroken run
 of those seconds, across periods and readings, or the earliest of equal ones. Look there first for a
-mistyped row. The exit code is still 0.
+mistyped row. The exit code is still 0. If your file has been through a spreadsheet, also read
+[Starts that have lost their seconds](#starts-that-have-lost-their-seconds).
 
 ## The library
 
@@ -162,12 +221,14 @@ which is none if there aren't any.
 
 ## What's proved, and what's tested
 
-**Proved** for every plan and every list of readings and gaps, from making a `Survey` to the `Report`
-or the episodes that it returns. [src/proved.stet](src/proved.stet) states the main rules.
+The compiler **proves** the rules below for every plan and every list of readings and gaps, from making a
+`Survey` to the `Report` or the episodes that it returns. Reading the files, the arithmetic of the
+average and printing the results are only tested. [src/proved.stet](src/proved.stet) states the main
+rules. `stet prove --thorough` checks the proofs, and `stet test --thorough --scripts` runs the tests.
 
 *Refusals*
-- A plan is refused just if it names a zone with no limits, or has an extension that names no zones,
-  doesn't have hours in exactly one night, or ends later than that night.
+- A plan is refused exactly when it names a zone with no limits, or has an extension that names no
+  zones, doesn't have hours in exactly one night, or ends later than that night.
 - Readings and gaps are refused just for an unknown site, a second that's measured twice at one site
   without handovers, or a site's rows that span more than 3,660 days. That last refusal gives the
   site's earliest start and latest end, and comes before any work on its periods.
@@ -189,8 +250,8 @@ or the episodes that it returns. [src/proved.stet](src/proved.stet) states the m
   whole stretch of day, night or extension time.
 - A date's day runs from `day_starts` to `night_starts`, and its night runs on from there, through
   midnight, until the next day starts.
-- A second is in an extension just if it's in a granted night, and one of the plan's extensions names
-  both that time and the site's zone.
+- A second is in an extension exactly when it's in a granted night, and one of the plan's extensions
+  names both that time and the site's zone.
 - Each declared night is listed once, with its names, under the year in which it began. If it's
   granted it uses one extension, even if it crosses midnight. No year gets more than its allowance,
   and a night is refused only if earlier ones used that up.
@@ -199,7 +260,7 @@ or the episodes that it returns. [src/proved.stet](src/proved.stet) states the m
 - A period's level and its time above the limit come from its measured seconds alone, and so does a
   site's overall level. If nothing was measured, there's no level.
 - A gap never changes a level, the measured time, the time above the limit or a verdict.
-- A poorly covered period gets no verdict. Any other is over just if its level is above its own
+- A poorly covered period gets no verdict. Any other is over exactly when its level is above its own
   zone's limit for that kind of period.
 
 *Episodes.* These rules count the short ones too, which `--episodes` lists only with `--csv` or
@@ -218,23 +279,73 @@ average, but not that its floating-point arithmetic is right. They start from a 
 `Reading`s and its gaps, and end at a `Report` or the episodes, so they say nothing of the command's
 text.
 
-**Only tested:**
-- The energy average and its rounding, and that it lies between the quietest and loudest readings.
-  It's compared with the definition of Leq, a slow model of whole surveys, and a run of 1.8 million
-  readings.
-- Reading the plan and the readings. That includes times, levels and the plan's defaults, such as an
-  extension's limit being the day limit, and that each row is either read or refused, unless it's blank.
-- That another project can add the library, and that a row reaches the site that it names.
-- That the command passes every row to the survey, the report's text and its totals for a site, and
-  the exit codes.
-- The episodes' text and CSV, which episodes are short, and the options and their defaults. Also that
-  a refusal of episodes names the same mistake as the report's.
-- That the whole report and the episodes come out the same in any order of rows and files, and with or
-  without `--handover` where nothing overlaps. The proofs show only that the same readings count.
-- The `--handover` option itself, its refusal of three readings with one start, and its lines on
-  standard error.
-- That the years are listed in order, that a night's names aren't repeated, and which mistake the
-  message for a refused plan names.
+The rest is **only tested**.
+- The energy average and its rounding are compared with the definition of Leq, with a slow model of
+  whole surveys, and with a run of 1.8 million readings. Tests also check that the average lies between
+  the quietest and loudest readings.
+- Reading the plan and the readings is tested. That includes times, levels and the plan's defaults, such
+  as an extension's limit being the day limit, and that each row is either read or refused, unless it's
+  blank.
+- Tests show that another project can add the library, that a row reaches the site that it names, and
+  that the command passes every row to the survey.
+- The report's text and its totals for a site, the episodes' text and CSV, and which episodes are short
+  are all tested. So are the exit codes, and the options and their defaults.
+- Tests show that the whole report and the episodes come out the same in any order of rows and files,
+  and with or without `--handover` where nothing overlaps. The proofs show only that the same readings
+  count.
+- The `--handover` option itself is tested, with its refusal of three readings with one start and its
+  lines on standard error.
+- Tests show that the years are listed in order, and that a night's names aren't repeated. They also
+  check which mistake a refusal names, and that a refusal of episodes names the same one as the report's.
 
-**Checked at run time:** that an average is a level, overflow in a site's totals and in the printed
-text, and the ranges of values that a caller builds, such as a span that has to end after it starts.
+A few things are **checked at run time**. The program checks that an average is a level, that nothing
+overflows in a site's totals or in the printed text, and that the values that a caller builds are in
+range. For instance, a span has to end after it starts.
+
+## Exit codes
+
+| Code | When |
+|-|-|
+| 0 | The report or the episodes were printed, whatever the verdicts. |
+| 1 | The plan or the readings have a mistake. |
+| 2 | The command line is wrong, or a file can't be read. Files have to be UTF-8. |
+| 3 | Some standard output was lost. A line that's lost on standard error doesn't change the code. |
+| 141 | The program that was reading the output closed the pipe. |
+
+## Edge cases and limits
+
+### An extension's hours
+
+An extension may start in the daytime, though those hours keep the day limit. It has to end by the time
+that the next day starts, even if it wouldn't be granted. So midnight typed as `12:00` is refused, by
+the command and by the library.
+
+### Rows and cells
+
+To withdraw a bad reading, empty its level. Adding a gap row over it withdraws nothing, as the reading
+still counts. A file that was cut short in its last level, so that `70` became `7` or a gap, can't be
+told from a whole one.
+
+Spaces and tabs around a cell are ignored, whether or not it's quoted. A row whose cells are all blank
+is skipped, however many it has, before the header too, and still counts in line numbers. Any other row
+has to have as many cells as the header.
+
+Every row, the header too, has to be on one line. A file with a line break inside a cell is refused,
+as that can't be told from stray quotes that would hide rows. So is a plan with one in a site's name.
+
+One site's rows, gaps included and across all files, may span 3,660 days at most, from the earliest
+start to the latest end. More is taken for a mistyped year, and is refused by the command and by the
+library's `report()`.
+
+### Starts that have lost their seconds
+
+With `--handover`, one file may have at most two readings that start in the same second at one site,
+whatever their lengths and levels. More suggest that a spreadsheet saved 23:00:17 as 23:00, which would
+leave only each minute's quietest row. So that file is refused, at the first line that makes a third.
+Gap rows don't count, and each file is counted by itself, so three meters that start together need more
+than one file. The library has no such limit.
+
+This check doesn't catch 30-second rows that have lost their seconds, because only two of those start in
+each minute. `--handover` accepts them, and the quieter of each pair counts, so loud seconds can be lost
+and only half of each minute is measured. The sign to look for is the line on standard error, with a
+longest stretch of 30 seconds.

@@ -6,10 +6,10 @@ import subprocess
 import textwrap
 
 with open("README.md") as file:
-    examples = re.findall(r"^    \$ tmp/noise (.*)\n((?:\n*    [^$].*\n)+)", file.read(), re.M)
+    examples = re.findall(r"^    \$ (tmp/noise|cat) (.*)\n((?:\n*    [^$].*\n)+)", file.read(), re.M)
 
 assert examples, "README.md has no examples"
-for arguments, shown in examples:
-    command = [os.environ["PROGRAM"], *arguments.split()]
+for program, arguments, shown in examples:
+    command = ["cat" if program == "cat" else os.environ["PROGRAM"], *arguments.split()]
     printed = subprocess.check_output(command, stderr=subprocess.STDOUT, text=True)
-    assert printed == textwrap.dedent(shown), f"{arguments} printed:\n{printed}"
+    assert printed == textwrap.dedent(shown), f"{program} {arguments} printed:\n{printed}"
