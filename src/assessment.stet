@@ -50,7 +50,6 @@ pub fn assess(
   sounds = series.cut(period.span)
   proof parts_add_up(series.readings, period.span, limit)
   proof fits_in_span(series.readings, period.span)
-  prove sounds.sum(sound => sound.seconds) <= period.span.end - period.span.start
   prove sounds.sum(sound => if sound.level > limit { sound.seconds } else { 0 })
     <= sounds.sum(sound => sound.seconds)
   measured_seconds = sounds.sum(sound => sound.seconds)

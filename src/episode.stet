@@ -117,9 +117,6 @@ fn describe(series: Series, row: Assessment, span: Span) -> Episode {
   sounds = series.cut(span)
   proof assessment.parts_add_up(series.readings, span, row.limit)
   proof assessment.fits_in_span(series.readings, span)
-  prove sounds.sum(sound => sound.seconds) <= span.end - span.start
-  prove sounds.sum(sound => if sound.level > row.limit { sound.seconds } else { 0 })
-    <= sounds.sum(sound => sound.seconds)
 
   // Of equally loud readings, `max_by` returns the first.
   loudest = series.reaching_into(span).max_by(reading => reading.level)
